@@ -1,0 +1,12 @@
+// What can be wrong with a script, in the words that the speaker is told.
+
+pub data Mistake { line: Int, problem: Problem }
+
+pub table Problem   | message: Str {
+  not_utf8          | "this line isn't UTF-8 text"
+  control_character | "this line has a control character in it"
+  unclosed_mark     | `this [[ has no ]] before the next mark or the end of its paragraph`
+  unopened_mark     | `this ]] has no [[ before it. To keep it as text, write \]\]`
+  mark_in_heading   | "a heading is shown whole, so it can't have a mark in it"
+  empty_mark        | "this mark has no words in it"
+}

@@ -1,0 +1,148 @@
+// Splits a script into headings, marks and the prose between them.
+import scan
+import unicode
+import ./mistake { Mistake }
+
+pub type Verb = show | dim | hide
+
+pub type Instruction =
+  | phrase(dashes: Size, text: Text)  // A list item has a dash for each level, and a line has none.
+  | change(verb: Verb, words: Text)
+
+pub type Content = heading(Text) | mark(is_joined: Bool, Instruction) | prose(Text) | paragraph_end
+
+pub data Token { line: Int, content: Content }
+
+// A mark may run over several lines, so its text is collected until it closes.
+type OpenMark { line: Int, raw: Text = "" }
+type Lexer { tokens: List<Token> = [], open_mark: OpenMark? = none }
+
+const special = ascii_set(`\[]`)
+const punctuation = ascii_set_where(c => c is '!'..='/' | ':'..='@' | '['..='`' | '{'..='~')
+
+pub fn split(source: [u8]) -> List<Token> {
+  var lexer = Lexer {}, line = 0
+  for bytes in (source.strip_prefix("\u{feff}") else source).split('\n') {
+    line += 1
+    text = bytes.utf8() else fail Mistake { line, problem: :not_utf8 }
+    lexer.add_line(line, text.trim_suffix("\r"))
+  }
+
+  lexer.end_paragraph(line)
+  lexer.tokens
+}
+
+fn Lexer.add_line(edit self, line: Int, text: Str) {
+  if text.chars.any(is_control) { fail Mistake { line, problem: :control_character } }
+
+  if heading_in(text) is some(raw) {
+    @end_paragraph(line)
+    if has_brackets(raw) { fail Mistake { line, problem: :mark_in_heading } }
+    @tokens.push(Token { line, content: :heading(tidy(raw)) })
+  } else if unicode.trim(text).is_empty() {
+    @end_paragraph(line)
+  } else {
+    @add_prose_line(line, "{text} ")
+  }
+}
+
+// A mark can't outlast its paragraph, or a forgotten ]] would put pages of prose on the screen.
+fn Lexer.end_paragraph(edit self, line: Int) {
+  if @open_mark is some(open) { fail Mistake { line: open.line, problem: :unclosed_mark } }
+  if @tokens.last() is some(last) and last.content is :prose(_) {
+    @tokens.push(Token { line, content: :paragraph_end })
+  }
+}
+
+fn Lexer.add_prose_line(edit self, line: Int, text: Str) {
+  var scanner = scan.new(text)
+  while not scanner.is_at_end() {
+    raw = eat_until_brackets(edit scanner)
+    if @open_mark.take() is some(open) {
+      inside = open.raw + raw
+      if scanner.eat("[[") { fail Mistake { line: open.line, problem: :unclosed_mark } }
+      if scanner.eat("]]") {
+        // The last two brackets of a run close the mark, so that it can end with one, as in a[0].
+        content = read_mark(open.line, inside + scanner.eat_while("]"))
+        @tokens.push(Token { line: open.line, content })
+      } else {
+        @open_mark = OpenMark { line: open.line, raw: inside }
+      }
+    } else {
+      if not raw.is_empty() { @tokens.push(Token { line, content: :prose(unescape(raw)) }) }
+      if scanner.eat("]]") { fail Mistake { line, problem: :unopened_mark } }
+      if scanner.eat("[[") { @open_mark = OpenMark { line } }
+    }
+  }
+}
+
+// Stops before the next [[ or ]] that isn't escaped, or at the end.
+fn eat_until_brackets(edit scanner: scan.Scanner) -> Text {
+  start = scanner.offset()
+  loop {
+    _ = scanner.eat_until_one_of(special)
+    var ahead = copy scanner
+    if ahead.is_at_end() or ahead.eat("[[") or ahead.eat("]]") { return scanner.text_since(start) }
+    if scanner.next() == '\\' { _ = scanner.next() }
+  }
+}
+
+fn has_brackets(text: Str) -> Bool {
+  var scanner = scan.new(text)
+  eat_until_brackets(edit scanner).size < text.size
+}
+
+// Marks that set the direction of text are allowed, since some languages need them.
+fn is_control(c: Char) -> Bool {
+  c.is_unsafe_to_print() and c != '\t' and not unicode.is_default_ignorable(c)
+}
+
+fn heading_in(line: Str) -> Str? {
+  (hashes, rest) = leading_sign(line, '#')
+  if hashes > 0 { rest } else { none }
+}
+
+// Counts the copies of `sign` that make up the first word, and returns the text after them. The
+// count is 0 if the word has anything else in it, as #1 and -5 do.
+fn leading_sign(text: Str, sign: Char) -> (Size, Str) {
+  (run, rest) = unicode.split_prefix_where(text, c => c == sign)
+  if rest.is_empty() or rest[0].is_space() { (run.size, rest.trim()) } else { (0, text) }
+}
+
+fn read_mark(line: Int, raw: Str) -> Content {
+  (pluses, after_plus) = leading_sign(raw.trim(), '+')
+  is_joined = pluses == 1
+  body = if is_joined { after_plus } else { raw.trim() }
+  if body.cut(':') is (name, some(words)) and Verb.from_name(name) is some(verb) {
+    return :mark(is_joined, :change(verb, words_of_mark(line, words)))
+  }
+
+  (dashes, text) = leading_sign(body, '-')
+  :mark(is_joined, :phrase(dashes, words_of_mark(line, text)))
+}
+
+fn words_of_mark(line: Int, raw: Str) -> Text {
+  words = tidy(raw)
+  if words.chars.all(c => c.is_space() or unicode.is_default_ignorable(c)) {
+    fail Mistake { line, problem: :empty_mark }
+  }
+
+  words
+}
+
+fn tidy(raw: Str) -> Text { unescape(raw).words().list().join(" ") }
+
+// As in Markdown, a backslash makes punctuation plain, and before anything else it's kept.
+fn unescape(raw: Str) -> Text {
+  var scanner = scan.new(raw), text = ""
+  loop {
+    text.add(scanner.eat_until('\\'))
+    if not scanner.eat(`\`) { return text }
+    if scanner.peek_byte() is some(next) and punctuation.has(next) {
+      text.push_char(Char(next))
+      _ = scanner.next()
+    } else {
+      text.push('\\')
+    }
+  }
+}

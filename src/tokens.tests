@@ -1,0 +1,54 @@
+fn contents(source: Str) -> List<Content> { split(source).map(token => token.content) }
+fn first(source: Str) -> Content { contents(source)[0] }
+
+test "a script is split into headings, prose and marks" {
+  expect contents("# Bread\nIt needs [[- flour]].\n\n\nThat's all.") == [
+    :heading("Bread"),
+    :prose("It needs "),
+    :mark(false, :phrase(1, "flour")),
+    :prose(". "),
+    :paragraph_end,
+    :prose("That's all. "),
+    :paragraph_end,
+  ]
+}
+
+test "each kind of mark" {
+  expect first("[[a line]]") == :mark(false, :phrase(0, "a line"))
+  expect first("[[ --  nested\n  point ]]") == :mark(false, :phrase(2, "nested point"))
+  expect first("[[+ - item]]") == :mark(true, :phrase(1, "item"))
+  expect first("[[dim:item]]") == :mark(false, :change(:dim, "item"))
+  expect first("[[+ hide: item]]") == :mark(true, :change(:hide, "item"))
+  expect first("[[show: item]]") == :mark(false, :change(:show, "item"))
+}
+
+test "text that only looks like markup is kept" {
+  expect first("#1 fan") == :prose("#1 fan ")
+  expect first(`\# a [b] \[\[c\]\] C:\é \\`) == :prose(`# a [b] [[c]] C:\é \ `)
+  expect first("[[-5 or +5]]") == :mark(false, :phrase(0, "-5 or +5"))
+  expect first("[[++ i]]") == :mark(false, :phrase(0, "++ i"))
+  expect first("[[a[0]]]") == :mark(false, :phrase(0, "a[0]"))
+  expect first(`[[dim\: lights]]`) == :mark(false, :phrase(0, "dim: lights"))
+  expect first("[[- dim: lights]]") == :mark(false, :phrase(1, "dim: lights"))
+}
+
+test "headings of any level, from any editor" {
+  expect contents("\u{feff}## One\t two \r\n#\r\n") == [:heading("One two"), :heading("")]
+}
+
+test "a mark that's left open is refused at the line where it opens" {
+  rest = each("", "\n\nsecret]]", "\n# Next]]", "\nsecret [[b]]")
+  expect split("one\n[[a{rest}") fails Mistake { line: 2, problem: :unclosed_mark }
+}
+
+test "other mistakes" {
+  expect split("one\n[a]]") fails Mistake { line: 2, problem: :unopened_mark }
+  expect split("# A [[b]]") fails Mistake { line: 1, problem: :mark_in_heading }
+  expect split("a\n".bytes + [0xff]) fails Mistake { line: 2, problem: :not_utf8 }
+  expect split(each("a\x1b[2J", "# a\rb")) fails Mistake { line: 1, problem: :control_character }
+}
+
+test "a mark needs words" {
+  inside = each("", " ", "-", "+", "+ -- ", "dim:", "\u{200b}")
+  expect split("[[{inside}]]") fails Mistake { line: 1, problem: :empty_mark }
+}
