@@ -9,4 +9,7 @@ pub table Problem   | message: Str {
   unopened_mark     | `this ]] has no [[ before it. To keep it as text, write \]\]`
   mark_in_heading   | "a heading is shown whole, so it can't have a mark in it"
   empty_mark        | "this mark has no words in it"
+  no_parent         | "this point has no list item one level above it"
+  unknown_phrase    | "no earlier phrase on this slide has these words"
+  ambiguous_phrase  | "several phrases on this slide have these words, so quote more of the one you mean"
 }

@@ -1,0 +1,72 @@
+// The phrases of one slide, in the order that they were written, and how they nest.
+import unicode
+import ./mistake { Mistake }
+
+// `dashes` is 0 for a line of its own, 1 for a list item, and more for a nested point.
+pub data Phrase { line: Int, dashes: Size, text: Text, parent: Size? }
+
+pub type Outline { pub readonly phrases: List<Phrase> = [] }
+  // Only a nested point has a parent, which is the nearest item above it with one dash fewer.
+  claim every at, phrase in @phrases {
+    if phrase.parent is some(parent) {
+      parent < at
+        and phrase.dashes >= 2
+        and @phrases[parent].dashes == phrase.dashes - 1
+        and every between in parent + 1..at { @phrases[between].dashes >= phrase.dashes }
+    } else {
+      phrase.dashes <= 1
+    }
+  }
+
+pub fn Outline.new() -> Outline { Outline {} }
+
+// Returns the new phrase's position.
+pub fn Outline.add(edit self, line: Int, dashes: Size, text: Str) -> Size {
+  var parent: Size? = none
+  if dashes >= 2 {
+    var above = Size.of(@phrases.size - 1) else fail Mistake { line, problem: :no_parent }
+    while @phrases[above].dashes >= dashes {
+      invariant above < @phrases.size
+      invariant every between in above + 1..@phrases.size { @phrases[between].dashes >= dashes }
+
+      above = @phrases[above].parent else panic("a nested point has a parent")
+    }
+
+    if @phrases[above].dashes != dashes - 1 { fail Mistake { line, problem: :no_parent } }
+    parent = above
+  }
+
+  @phrases.push(Phrase { line, dashes, text, parent })
+  @phrases.size - 1
+}
+
+// Returns a phrase's ancestors, from the top level down, and then the phrase itself.
+pub fn Outline.path_to(self, at: Size) -> List<Size> {
+  var path = if @phrases[at].parent is some(parent) { @path_to(parent) } else { List<Size>() }
+  path.push(at)
+  path
+}
+
+// A phrase's family is itself and all that's nested under it. Returns the position after those.
+pub fn Outline.family_end(self, at: Size) -> Size {
+  var end: Size = at + 1
+  while end < @phrases.size and @phrases[end].parent is some(parent) and parent >= at { end += 1 }
+  end
+}
+
+// Finds the latest phrase that's exactly `words`, or else the only one that contains them.
+pub fn Outline.find(self, line: Int, words: Str) -> Size {
+  if @phrases.find_last_where(phrase => unicode.equals_no_case(phrase.text, words)) is some(at) {
+    return at
+  }
+
+  wanted = unicode.fold_simple(words)
+  var found: Size? = none
+  for at, phrase in @phrases {
+    if not unicode.fold_simple(phrase.text).contains(wanted) { continue }
+    if found is not none { fail Mistake { line, problem: :ambiguous_phrase } }
+    found = at
+  }
+
+  found else fail Mistake { line, problem: :unknown_phrase }
+}
