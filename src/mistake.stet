@@ -12,4 +12,6 @@ pub table Problem   | message: Str {
   no_parent         | "this point has no list item one level above it"
   unknown_phrase    | "no earlier phrase on this slide has these words"
   ambiguous_phrase  | "several phrases on this slide have these words, so quote more of the one you mean"
+  never_seen        | "this hides a phrase in the step that reveals it, so nobody would see it"
+  empty_script      | "the script is empty"
 }

@@ -1,0 +1,93 @@
+// Reads a script into slides, keeping what's shown apart from what's said.
+import unicode
+import ./mistake { Mistake }
+import ./outline { Outline }
+import ./tokens { Instruction, Verb }
+
+pub data Script { slides: List<Slide> }
+
+pub data Slide {
+  line: Int,
+  heading: Text,
+  outline: Outline = Outline(),
+  marks: List<Mark> = [],
+  speech: Text = "",  // All that's said, with a line break after each paragraph.
+}
+
+// A mark applies its verb to the phrases in first..end. It stands at `offset` in the speech.
+pub data Mark { line: Int, offset: Size, is_joined: Bool, verb: Verb, first: Size, end: Size }
+
+// `step_start` is the number of phrases that the slide had before its latest step.
+type Draft { slide: Slide, step_start: Size = 0 }
+
+pub fn parse(source: [u8]) -> Script {
+  var drafts = List<Draft>()
+  for token in tokens.split(source) {
+    match token.content {
+      :heading(heading) => drafts.push(Draft { slide: Slide { line: token.line, heading } })
+      :mark(is_joined, instruction) =>
+        latest(edit drafts).add_mark(token.line, is_joined, instruction)
+      :prose(text) => latest(edit drafts).add_prose(text)
+      :paragraph_end => latest(edit drafts).slide.speech.add("\n")
+    }
+  }
+
+  if drafts.is_empty() { fail Mistake { line: 1, problem: :empty_script } }
+  Script { slides: drafts.map(draft => draft.slide) }
+}
+
+// Whatever comes before the first heading goes on a slide without one.
+fn latest(edit drafts: List<Draft>) -> edit Draft {
+  if drafts.is_empty() { drafts.push(Draft { slide: Slide { line: 1, heading: "" } }) }
+  drafts[drafts.size - 1]
+}
+
+fn Draft.add_mark(edit self, line: Int, is_joined: Bool, instruction: Instruction) {
+  edit slide = @slide
+  if not is_joined { @step_start = slide.outline.phrases.size }
+  offset = slide.next_mark_offset()
+  match instruction {
+    :phrase(dashes, text) => {
+      first = slide.outline.add(line, dashes, text)
+      slide.marks.push(Mark { line, offset, is_joined, verb: :show, first, end: first + 1 })
+      slide.speech.add(text)
+    }
+    :change(verb, words) => {
+      first = slide.outline.find(line, words)
+      end = slide.outline.family_end(first)
+      if verb is :hide and end > @step_start { fail Mistake { line, problem: :never_seen } }
+      slide.marks.push(Mark { line, offset, is_joined, verb, first, end })
+    }
+  }
+}
+
+// A mark goes before any quote or bracket that opens in front of it, so that its cue doesn't
+// strand one at the end of a line.
+fn Slide.next_mark_offset(self) -> Size {
+  (before, _) = unicode.split_suffix_where(@speech, c => "\"'([“‘«¿¡".chars.any(each => each == c))
+  starts_word = before.is_empty() or before[before.size - 1].is_space()
+  max(if starts_word { before.size } else { @speech.size }, @marks.last()?.offset else 0)
+}
+
+// Punctuation that follows a mark with no words, as in `done [[dim: it]].`, goes back to the word
+// that it ends.
+fn Draft.add_prose(edit self, text: Str) {
+  edit slide = @slide
+  (closing, rest) =
+    unicode.split_prefix_where(text, c => ".,;:!?…)”’»\"".chars.any(each => each == c))
+  follows_mark = slide.marks.last()?.offset == slide.speech.size
+  if not follows_mark or closing.is_empty() or not rest.starts_with(" ") {
+    slide.speech.add(text)
+    return
+  }
+
+  word_end = unicode.split_suffix_where(slide.speech, c => c is ' ' | '\t').0.size
+  slide.speech.truncate(word_end)
+  slide.speech.add(closing)
+  for edit mark in reverse slide.marks {
+    if mark.offset < word_end { break }
+    mark.offset = slide.speech.size
+  }
+
+  slide.speech.add(rest)
+}

@@ -1,0 +1,48 @@
+// Returns the first slide's speech, with a | wherever a mark stands.
+fn marked_speech(source: Str) -> Text {
+  slide = parse(source).slides[0]
+  var speech = copy slide.speech
+  for mark in reverse slide.marks { speech.insert(mark.offset, "|") }
+  speech.trim()
+}
+
+test "each heading starts a slide, and so does anything before the first" {
+  expect parse("\n# A\n# B\nwords").slides.map(slide => slide.heading) == ["A", "B"]
+  expect parse("Hello.\n# A").slides.map(slide => slide.heading) == ["", "A"]
+  expect parse(each("", " \n\n")) fails Mistake { line: 1, problem: :empty_script }
+}
+
+test "a phrase is spoken, and an instruction isn't" {
+  expect marked_speech("Take [[- flour]].\n\nNow[[dim: flour]] wait.")
+    == "Take |flour. \nNow| wait."
+}
+
+test "a change covers the points that are nested under its phrase so far" {
+  marks = parse("[[- a]] [[-- b]] [[dim: a]] [[+ -- c]] [[- d]] [[hide: a]]").slides[0].marks
+  expect marks.map(mark => (mark.verb.name, mark.first, mark.end)) == [
+    ("show", 0, 1),
+    ("show", 1, 2),
+    ("dim", 0, 2),
+    ("show", 2, 3),
+    ("show", 3, 4),
+    ("hide", 0, 3),
+  ]
+}
+
+test "a change can't reach another slide, or a phrase that comes later" {
+  expect parse("[[a]]\n# B\n[[dim: a]]") fails Mistake { line: 3, problem: :unknown_phrase }
+  expect parse("[[dim: a]]\n[[a]]") fails Mistake { line: 1, problem: :unknown_phrase }
+}
+
+test "a phrase can't vanish before it's seen" {
+  source = each("[[a]]", "# H\n[[+ a]]", "[[- a]] [[-- b]]")
+  expect parse("{source} [[+ hide: a]]") fails Mistake { problem: :never_seen, .. }
+  expect parse("[[a]] [[b]] [[+ hide: a]]").slides[0].marks.size == 3
+}
+
+test "punctuation stays with its word" {
+  expect marked_speech(`I said ("[[no]]").`) == `I said |("no").`
+  expect marked_speech(`[[a]] is "done"[[dim: a]] now`) == `|a is "done"| now`
+  expect marked_speech("[[a]] is done [[dim: a]] [[hide: a]]. Next") == "|a is done.|| Next"
+  expect marked_speech("[[a]] and [[dim: a]].NET") == "|a and |.NET"
+}
