@@ -14,4 +14,5 @@ pub table Problem   | message: Str {
   ambiguous_phrase  | "several phrases on this slide have these words, so quote more of the one you mean"
   never_seen        | "this hides a phrase in the step that reveals it, so nobody would see it"
   empty_script      | "the script is empty"
+  too_tall          | "this phrase doesn't fit on a slide under its heading and parents. Shorten them, or set a larger size"
 }

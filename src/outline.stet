@@ -40,8 +40,27 @@ pub fn Outline.add(edit self, line: Int, dashes: Size, text: Str) -> Size {
   @phrases.size - 1
 }
 
+// Whether `outer` is a list item that's `inner` itself, or has `inner` nested somewhere under it.
+pub spec fn Outline.encloses(self, outer: Int, inner: Int) -> Bool {
+  0 <= outer <= inner < @phrases.size
+    and @phrases[outer].dashes >= 1
+    and every between in outer + 1..inner + 1 { @phrases[between].dashes > @phrases[outer].dashes }
+}
+
+// Whether the parent of every nested point in `group` is in it too.
+pub spec fn Outline.has_parents(self, group: [Size]) -> Bool {
+  every at in group {
+    at < @phrases.size and if @phrases[at].parent is some(parent) { group.has(parent) }
+  }
+}
+
 // Returns a phrase's ancestors, from the top level down, and then the phrase itself.
 pub fn Outline.path_to(self, at: Size) -> List<Size> {
+  claim result.has(at) and @has_parents(result)
+  claim every outer in 0..at {
+    if @encloses(outer, at) { result.has(outer) }
+  }
+
   var path = if @phrases[at].parent is some(parent) { @path_to(parent) } else { List<Size>() }
   path.push(at)
   path
