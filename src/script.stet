@@ -2,9 +2,11 @@
 import unicode
 import ./mistake { Mistake }
 import ./outline { Outline }
-import ./tokens { Instruction, Verb }
+import ./tokens { Instruction, SlideSize, Verb }
 
-pub data Script { slides: List<Slide> }
+// The size decides where slides are divided, and so where the cues are. It's in the script, and not
+// on the command line, so that the slides and the reading copy can't be made with different ones.
+pub data Script { size: SlideSize, slides: List<Slide> }
 
 pub data Slide {
   line: Int,
@@ -21,9 +23,13 @@ pub data Mark { line: Int, offset: Size, is_joined: Bool, verb: Verb, first: Siz
 type Draft { slide: Slide, step_start: Size = 0 }
 
 pub fn parse(source: [u8]) -> Script {
-  var drafts = List<Draft>()
+  var drafts = List<Draft>(), size: SlideSize? = none
   for token in tokens.split(source) {
     match token.content {
+      :size(chosen) if drafts.is_empty() and size is none => size = chosen
+      :size(_) => fail Mistake { line: token.line, problem: :late_size }
+      :prose(text) if drafts.is_empty() and text.is_blank() => {}
+      :paragraph_end if drafts.is_empty() => {}
       :heading(heading) => drafts.push(Draft { slide: Slide { line: token.line, heading } })
       :mark(is_joined, instruction) =>
         latest(edit drafts).add_mark(token.line, is_joined, instruction)
@@ -33,7 +39,7 @@ pub fn parse(source: [u8]) -> Script {
   }
 
   if drafts.is_empty() { fail Mistake { line: 1, problem: :empty_script } }
-  Script { slides: drafts.map(draft => draft.slide) }
+  Script { size: size else SlideSize {}, slides: drafts.map(draft => draft.slide) }
 }
 
 // Whatever comes before the first heading goes on a slide without one.

@@ -46,3 +46,17 @@ test "punctuation stays with its word" {
   expect marked_speech("[[a]] is done [[dim: a]] [[hide: a]]. Next") == "|a is done.|| Next"
   expect marked_speech("[[a]] and [[dim: a]].NET") == "|a and |.NET"
 }
+
+test "a script may begin by setting the size" {
+  script = parse("\n[[size: 40x10]]\n\n# A")
+  expect script.size == SlideSize { columns: 40, rows: 10 } and script.slides.size == 1
+  expect parse("# A").size == SlideSize { columns: 60, rows: 16 }
+
+  before = each("# A", "words", "[[size: 40x10]]")
+  expect parse("{before}\n[[size: 40x10]]") fails Mistake { line: 2, problem: :late_size }
+}
+
+test "a size has to be in range" {
+  size = each("", "40", "15x4", "16x3", "1001x4", "16x1001", "wide", "99999999999999999999x9")
+  expect parse("[[size: {size}]]") fails Mistake { line: 1, problem: :bad_size }
+}

@@ -9,7 +9,17 @@ pub type Instruction =
   | phrase(dashes: Size, text: Text)  // A list item has a dash for each level, and a line has none.
   | change(verb: Verb, words: Text)
 
-pub type Content = heading(Text) | mark(is_joined: Bool, Instruction) | prose(Text) | paragraph_end
+// A size leaves room for a heading and one short item, and is no larger than a terminal could be.
+pub type Columns = Int where 16 <= it <= 1000
+pub type Rows = Int where 4 <= it <= 1000
+pub data SlideSize { columns: Columns = 60, rows: Rows = 16 }
+
+pub type Content =
+  | size(SlideSize)
+  | heading(Text)
+  | mark(is_joined: Bool, Instruction)
+  | prose(Text)
+  | paragraph_end
 
 pub data Token { line: Int, content: Content }
 
@@ -110,6 +120,10 @@ fn leading_sign(text: Str, sign: Char) -> (Size, Str) {
 }
 
 fn read_mark(line: Int, raw: Str) -> Content {
+  if raw.trim().strip_prefix("size:") is some(size) {
+    return :size(read_size(size.trim()) else fail Mistake { line, problem: :bad_size })
+  }
+
   (pluses, after_plus) = leading_sign(raw.trim(), '+')
   is_joined = pluses == 1
   body = if is_joined { after_plus } else { raw.trim() }
@@ -119,6 +133,11 @@ fn read_mark(line: Int, raw: Str) -> Content {
 
   (dashes, text) = leading_sign(body, '-')
   :mark(is_joined, :phrase(dashes, words_of_mark(line, text)))
+}
+
+fn read_size(text: Str) -> SlideSize? {
+  (columns, some(rows)) = text.cut('x') else return none
+  SlideSize { columns: try Columns.of(try columns.to_int()), rows: try Rows.of(try rows.to_int()) }
 }
 
 fn words_of_mark(line: Int, raw: Str) -> Text {

@@ -1,0 +1,94 @@
+// Gives every phrase of a slide its place. This knows nothing of the steps, so none can move one,
+// and it isn't given the speech, so none of that can reach the screen.
+import unicode
+import extra/ucd/breaks
+import ./division
+import ./mistake { Mistake }
+import ./outline { Outline, Phrase }
+import ./tokens { SlideSize }
+
+pub type Role = heading | spacing | phrase(Size)
+pub data Row { text: Text, role: Role }
+
+// A page is a whole slide, or one part of a divided one, with everything on it showing.
+pub data Page { rows: List<Row> }
+
+// `homes` has the page that each phrase first appears on.
+pub data Layout { pages: List<Page>, homes: List<Size> }
+
+const bullets = ["•", "–", "·"]
+const indent_per_level = 2
+
+pub fn Page.holds(self, phrase: Size) -> Bool { @rows.any(row => row.role == :phrase(phrase)) }
+
+// `line` is the heading's line in the script.
+pub fn lay_out(line: Int, heading: Str, outline: Outline, size: SlideSize) -> Layout {
+  title = if heading.is_empty() { List<Text>() } else { wrap(heading, size.columns) }
+  if outline.phrases.is_empty() {
+    if title.size > size.rows { fail Mistake { line, problem: :heading_too_tall } }
+    return Layout { pages: [title_page(title, size)], homes: [] }
+  }
+
+  header_rows = if title.is_empty() { 0 } else { title.size + 1 }
+  room = Size.of(size.rows - header_rows) else fail Mistake { line, problem: :heading_too_tall }
+  blocks = List.filled_by(outline.phrases.size, at => block(outline.phrases[at], at, size.columns))
+  divided = division.divide(outline, blocks.map(rows => rows.size), room)
+
+  var pages = List<Page>()
+  for index, part in divided.parts {
+    var rows = header(title, size.columns, index + 1, divided.parts.size)
+    for at in part { rows.extend(blocks[at]) }
+    pages.push(Page { rows })
+  }
+
+  Layout { pages, homes: divided.homes }
+}
+
+// A heading with nothing under it goes in the middle of the slide.
+fn title_page(title: [Text], size: SlideSize) -> Page {
+  var rows = List.filled((size.rows - title.size) / 2, Row { text: "", role: :spacing })
+  for text in title {
+    rows.push(Row { text: unicode.center(text, size.columns).trim_end(), role: :heading })
+  }
+
+  Page { rows }
+}
+
+// The part's number goes in the rule, where it can't change how the heading wraps.
+fn header(title: [Text], columns: Int, part: Int, part_count: Int) -> List<Row> {
+  if title.is_empty() { return [] }
+
+  var rows = title.map(text => Row { text, role: :heading })
+  label = if part_count > 1 { " {part}/{part_count}" } else { "" }
+  rows.push(Row { text: unicode.pad_start(label, columns, '─'), role: :spacing })
+  rows
+}
+
+// Returns a phrase's rows. One at the top level has a blank row above it.
+fn block(phrase: Phrase, at: Size, columns: Int) -> List<Row> {
+  indent = phrase.dashes * indent_per_level
+  if indent >= columns { fail Mistake { line: phrase.line, problem: :too_deep } }
+
+  var rows = List<Row>()
+  if phrase.parent is none { rows.push(Row { text: "", role: :spacing }) }
+  for index, words in wrap(phrase.text, columns - indent) {
+    has_bullet = index == 0 and phrase.dashes > 0
+    bullet = if has_bullet { "{bullets[(phrase.dashes - 1) % bullets.size]} " } else { "" }
+    text = unicode.pad_start(bullet, indent) + words
+
+    // Wrapping splits a long word, but not a single character that's wider than the room.
+    if unicode.display_width(text) > columns {
+      fail Mistake { line: phrase.line, problem: :too_deep }
+    }
+
+    rows.push(Row { text, role: :phrase(at) })
+  }
+
+  rows
+}
+
+// `breaks.wrap` would let a long URL run off the slide.
+fn wrap(text: Str, columns: Int) -> List<Text> {
+  rows = breaks.wrap_with_measure(text, F64(columns), piece => F64(unicode.display_width(piece)))
+  rows.map(row => row.to_text())
+}
