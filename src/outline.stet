@@ -68,6 +68,10 @@ pub fn Outline.path_to(self, at: Size) -> List<Size> {
 
 // A phrase's family is itself and all that's nested under it. Returns the position after those.
 pub fn Outline.family_end(self, at: Size) -> Size {
+  claim every later in result..@phrases.size {
+    if @phrases[later].parent is some(parent) { not (at <= parent < result) }
+  }
+
   var end: Size = at + 1
   while end < @phrases.size and @phrases[end].parent is some(parent) and parent >= at { end += 1 }
   end
