@@ -1,15 +1,17 @@
-// slides deck SCRIPT
+// slides deck|read SCRIPT
 import cli
 import io
 import system
 import ./deck
 import ./mistake { Mistake }
+import ./reading_copy
 import ./script
 import ./talk { Talk }
 
 // Makes slides from the marked phrases of a talk. SCRIPT is a file, or - for standard input.
 type Command =
   | deck(script: cli.FileOrDash)  // print every screen, one for each advance
+  | read(script: cli.FileOrDash)  // print the reading copy, with a numbered cue for each advance
 
 Command is cli.Cli
 
@@ -19,7 +21,10 @@ const exit_output_lost: u8 = 3
 
 fn main() -> u8 {
   command = cli.read<Command>("slides") catch e { return cli.report(e) }
-  :deck(file) = command
+  file = match command {
+    :deck(named) | :read(named) => named
+  }
+
   played = load(file) catch e {
     return match e {
       Mistake(found) => io.report(exit_mistake, message_at(file, found.line, found.problem.message))
@@ -27,7 +32,10 @@ fn main() -> u8 {
     }
   }
 
-  print(deck.format(played))
+  match command {
+    :deck(_) => print(deck.format(played))
+    :read(_) => print(reading_copy.format(played))
+  }
 }
 
 fn load(file: cli.FileOrDash) -> Talk {

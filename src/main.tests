@@ -47,6 +47,21 @@ test "deck prints every screen" with scenarios {
   })
 }
 
+test "read prints the reading copy" with scenarios {
+  expected = """
+            Bread
+            ═════
+
+            You need
+    ▶ 1     flour, and then
+    ▶ 2     水.
+
+    """
+  with_tool(() => {
+    expect run_command("read bread") == CommandResult { stdout: expected }
+  })
+}
+
 test "a mistake is reported with its line, and nothing is printed" with scenarios {
   with_tool(() => {
     expect run_command("deck -", input: "# A\n[[-- b]]") == CommandResult {

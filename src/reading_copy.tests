@@ -1,0 +1,38 @@
+import ./script
+
+fn lines_of(source: Str) -> List<Text> {
+  format(talk.play(script.parse(source))).lines().map(line => "{line}")
+}
+
+test "a cue starts a new line, at the place of its mark" {
+  expect lines_of(
+    "# Bread\nYou need [[- flour]] and [[+ - salt]],\nthen [[- time]].\n\nLots.\n# End"
+  )
+    == [
+      "        Bread",
+      "        ═════",
+      "",
+      "        You need",
+      "▶ 1     flour and salt, then",
+      "▶ 2     time.",
+      "",
+      "        Lots.",
+      "",
+      "▶ 3     End",
+      "        ═══",
+    ]
+}
+
+test "cues with no words between them each have a line" {
+  expect lines_of("[[a]] b [[dim: a]] [[hide: a]].\n\n[[show: a]]\n\nc\n#\n#")
+    == ["▶ 1     a b.", "▶ 2", "▶ 3", "", "▶ 4", "", "        c", "", "▶ 5", "▶ 6"]
+}
+
+test "a step that's no advance leaves no gap" {
+  expect lines_of("[[a]] [[show: a]] b [[show: a]].\n\n[[show: a]]\n\nc")
+    == ["▶ 1     a b.", "", "        c"]
+}
+
+test "prose is wrapped, and can't pass for a cue" {
+  expect lines_of("▶ 1 {"word ".repeat(13)}") == ["        ▶ 1{" word".repeat(12)}", "        word"]
+}
