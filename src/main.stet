@@ -1,28 +1,31 @@
-// slides deck|read SCRIPT
+// slides deck|read|present SCRIPT
 import cli
 import io
 import system
 import ./deck
 import ./mistake { Mistake }
+import ./presenter
 import ./reading_copy
 import ./script
 import ./talk { Talk }
 
 // Makes slides from the marked phrases of a talk. SCRIPT is a file, or - for standard input.
 type Command =
-  | deck(script: cli.FileOrDash)  // print every screen, one for each advance
-  | read(script: cli.FileOrDash)  // print the reading copy, with a numbered cue for each advance
+  | deck(script: cli.FileOrDash)     // print every screen, one for each advance
+  | read(script: cli.FileOrDash)     // print the reading copy, with a numbered cue for each advance
+  | present(script: cli.FileOrDash)  // show the slides: space advances, left goes back and q quits
 
 Command is cli.Cli
 
 const exit_mistake: u8 = 1
 const exit_unreadable: u8 = 2
 const exit_output_lost: u8 = 3
+const exit_interrupted: u8 = 130  // as a shell reports Ctrl-C
 
 fn main() -> u8 {
   command = cli.read<Command>("slides") catch e { return cli.report(e) }
   file = match command {
-    :deck(named) | :read(named) => named
+    :deck(named) | :read(named) | :present(named) => named
   }
 
   played = load(file) catch e {
@@ -35,6 +38,7 @@ fn main() -> u8 {
   match command {
     :deck(_) => print(deck.format(played))
     :read(_) => print(reading_copy.format(played))
+    :present(_) => present(played)
   }
 }
 
@@ -59,4 +63,15 @@ fn print(text: Str) -> u8 {
   }
 
   0
+}
+
+fn present(played: Talk) -> u8 {
+  ending = presenter.present(played) catch e {
+    return io.report(exit_output_lost, "slides: can't use the terminal: {e}")
+  }
+
+  match ending {
+    :quit => 0
+    :interrupted => exit_interrupted
+  }
 }

@@ -1,5 +1,6 @@
 // These tests run the real main on a simulated machine.
-import server/scenarios { CommandResult, run_command, start_command }
+import extra/tui
+import server/scenarios { CommandResult, HostProcess, becomes_true, run_command, start_command }
 
 const bread = """
   [[size: 16x6]]
@@ -59,6 +60,33 @@ test "read prints the reading copy" with scenarios {
     """
   with_tool(() => {
     expect run_command("read bread") == CommandResult { stdout: expected }
+  })
+}
+
+fn shows(process: HostProcess, text: Str) -> Bool {
+  becomes_true(1s, () => {
+    var pane = tui.Pane.new(80, 24, 0)
+    _ = pane.push(process.terminal_output().bytes)
+    pane.frame(0).text().contains(text)
+  })
+}
+
+test "present advances at a key, and ends at q or Ctrl-C" with scenarios {
+  (key, exit_code) = each(("q", 0), ("\x03", 130))
+  with_tool(() => {
+    process = start_command("present bread", has_terminal: true)
+    expect shows(process, "Bread")
+    process.type_text(" ")
+    expect shows(process, "• flour")
+    process.type_text(key)
+    expect process.wait_for_exit(1s) == exit_code
+  })
+}
+
+test "present needs a terminal" with scenarios {
+  with_tool(() => {
+    ran = run_command("present bread")
+    expect ran.exit_code == 3 and ran.stderr.starts_with("slides: can't use the terminal")
   })
 }
 
