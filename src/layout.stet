@@ -21,8 +21,24 @@ const indent_per_level = 2
 
 pub fn Page.holds(self, phrase: Size) -> Bool { @rows.any(row => row.role == :phrase(phrase)) }
 
+// Whether every nested point on the page has its parent there too.
+pub spec fn Page.has_parents(self, outline: Outline) -> Bool {
+  every row in @rows {
+    if row.role is :phrase(at) {
+      at < outline.phrases.size
+        and if outline.phrases[at].parent is some(parent) {
+          any other in @rows { other.role == :phrase(parent) }
+        }
+    }
+  }
+}
+
 // `line` is the heading's line in the script.
 pub fn lay_out(line: Int, heading: Str, outline: Outline, size: SlideSize) -> Layout {
+  claim if succeeds {
+    every page in result.pages { page.has_parents(outline) and page.rows.size <= size.rows }
+  }
+
   title = if heading.is_empty() { List<Text>() } else { wrap(heading, size.columns) }
   if outline.phrases.is_empty() {
     if title.size > size.rows { fail Mistake { line, problem: :heading_too_tall } }
@@ -36,12 +52,51 @@ pub fn lay_out(line: Int, heading: Str, outline: Outline, size: SlideSize) -> La
 
   var pages = List<Page>()
   for index, part in divided.parts {
-    var rows = header(title, size.columns, index + 1, divided.parts.size)
-    for at in part { rows.extend(blocks[at]) }
-    pages.push(Page { rows })
+    invariant every page in pages { page.has_parents(outline) and page.rows.size <= size.rows }
+
+    pages.push(page_of(header(title, size.columns, index + 1, divided.parts.size), blocks, part))
   }
 
   Layout { pages, homes: divided.homes }
+}
+
+spec fn is_block_of(rows: [Row], at: Int) -> Bool {
+  rows.size > 0 and rows[rows.size - 1].role is :phrase(last) and last == at and every row in rows {
+    if row.role is :phrase(owner) { owner == at }
+  }
+}
+
+fn page_of(header_rows: [Row], blocks: [List<Row>], part: [Size]) -> Page {
+  proved require every at, rows in blocks { is_block_of(rows, at) }
+  proved require every row in header_rows { row.role is not :phrase(_) }
+
+  // The page has rows of each phrase in the part, and of no other.
+  claim every at in part {
+    any row in result.rows { row.role == :phrase(at) }
+  }
+
+  claim every row in result.rows {
+    if row.role is :phrase(at) { part.has(at) }
+  }
+
+  claim result.rows.size == header_rows.size + part.sum(at => blocks[at].size)
+
+  var rows = copy header_rows
+  for index, at in part {
+    invariant every done in part[..index] {
+      any row in rows { row.role == :phrase(done) }
+    }
+
+    invariant every row in rows {
+      if row.role is :phrase(owner) { part.has(owner) }
+    }
+
+    invariant rows.size == header_rows.size + part[..index].sum(done => blocks[done].size)
+
+    rows.extend(blocks[at])
+  }
+
+  Page { rows }
 }
 
 // A heading with nothing under it goes in the middle of the slide.
@@ -66,6 +121,8 @@ fn header(title: [Text], columns: Int, part: Int, part_count: Int) -> List<Row> 
 
 // Returns a phrase's rows. One at the top level has a blank row above it.
 fn block(phrase: Phrase, at: Size, columns: Int) -> List<Row> {
+  claim if succeeds { is_block_of(result, at) }
+
   indent = phrase.dashes * indent_per_level
   if indent >= columns { fail Mistake { line: phrase.line, problem: :too_deep } }
 
@@ -90,5 +147,6 @@ fn block(phrase: Phrase, at: Size, columns: Int) -> List<Row> {
 // `breaks.wrap` would let a long URL run off the slide.
 fn wrap(text: Str, columns: Int) -> List<Text> {
   rows = breaks.wrap_with_measure(text, F64(columns), piece => F64(unicode.display_width(piece)))
+  if rows.is_empty() { panic("words take at least one row") }
   rows.map(row => row.to_text())
 }

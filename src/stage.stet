@@ -18,6 +18,8 @@ pub fn Stage.new(take outline: Outline) -> Stage {
 
 // Applies the verb to the phrases in first..end, which is one phrase and what's under it so far.
 pub fn Stage.apply(edit self, verb: Verb, first: Size, end: Size) {
+  claim @outline == old @outline
+
   match verb {
     :show => for at in first..end { @brighten(at) }
     :dim => for at in first..end {

@@ -1,5 +1,6 @@
 // Plays a script through, to find each screen and what's said while it's up.
 import ./layout { Layout, Page, Role }
+import ./outline { Outline }
 import ./script { Mark, Script, Slide }
 import ./stage { Stage }
 import ./tokens { SlideSize }
@@ -9,8 +10,8 @@ pub data Line { text: Text, role: Role, is_dim: Bool = false }
 // `page` says which part of its slide this shows.
 pub data Screen { page: Size, lines: List<Line> }
 
-// A beat lasts from one advance to the next. `heading` is set if it opens a slide.
-pub data Beat { screen: Screen, heading: Text?, speech: Text }
+// A beat lasts from one advance to the next. `heading` is set if it opens its slide.
+pub data Beat { slide: Size, screen: Screen, heading: Text?, speech: Text }
 
 // The slides and the reading copy are both made from `beats`. The talk opens on beat 0, and cue n
 // is the advance to beat n. `idle_lines` has the lines of the steps that changed nothing.
@@ -19,17 +20,76 @@ pub data Talk { size: SlideSize, beats: List<Beat>, idle_lines: List<Int> } wher
 // What the screen shows after a step, which stands at `offset` in its slide's speech.
 data Step { line: Int, offset: Size, screen: Screen }
 
+spec fn Screen.shows(self, phrase: Size) -> Bool {
+  any line in @lines { line.role == :phrase(phrase) }
+}
+
+spec fn Screen.shows_parents(self, outline: Outline) -> Bool {
+  every line in @lines {
+    if line.role is :phrase(at) {
+      at < outline.phrases.size and if outline.phrases[at].parent is some(parent) { @shows(parent) }
+    }
+  }
+}
+
+// Whether every line is still in its row, word for word, unless its phrase has vanished altogether.
+spec fn keeps_places(before: Screen, after: Screen) -> Bool {
+  before.lines.size == after.lines.size and every row, line in before.lines {
+    is_kept = after.lines[row].text == line.text and after.lines[row].role == line.role
+    match line.role {
+      :phrase(at) => is_kept or not after.shows(at)
+      :heading => is_kept
+      :spacing => is_kept or line.text == ""
+    }
+  }
+}
+
+spec fn advances_in_place(beats: [Beat]) -> Bool {
+  every cue in 1..beats.size {
+    (before, after) = (beats[cue - 1], beats[cue])
+    if before.slide == after.slide and before.screen.page == after.screen.page {
+      before.screen != after.screen and keeps_places(before.screen, after.screen)
+    }
+  }
+}
+
 pub fn play(script: Script) -> Talk {
+  // A nested point is never on the screen without its parent.
+  claim if succeeds {
+    every beat in result.beats {
+      beat.slide < script.slides.size
+        and beat.screen.shows_parents(script.slides[beat.slide].outline)
+    }
+  }
+
+  // An advance that stays on a page changes something, and moves nothing.
+  claim if succeeds { advances_in_place(result.beats) }
+
+  // No screen has more rows than a slide.
+  claim if succeeds {
+    every beat in result.beats { beat.screen.lines.size <= script.size.rows }
+  }
+
   var beats = List<Beat>(), idle_lines = List<Int>()
-  for slide in script.slides {
+  for index, slide in script.slides {
+    invariant advances_in_place(beats) and every beat in beats { beat.slide < index }
+
     placed = layout.lay_out(slide.line, slide.heading, slide.outline, script.size)
     steps = steps_of(slide, placed)
     for at, step in steps {
+      invariant advances_in_place(beats) and every beat in beats { beat.slide <= index }
+      invariant if at == 0 {
+        every beat in beats { beat.slide < index }
+      } else {
+        beats.size > 0 and beats[beats.size - 1].screen == steps[at - 1].screen
+      }
+
       speech = slide.speech[step.offset..steps.get(at + 1)?.offset else slide.speech.size]
       if at == 0 {
-        beats.push(Beat { screen: step.screen, heading: slide.heading, speech })
+        beats.push(Beat { slide: index, screen: step.screen, heading: slide.heading, speech })
       } else if step.screen != steps[at - 1].screen {
-        beats.push(Beat { screen: step.screen, heading: none, speech })
+        proof same_page_keeps_places(placed.pages, steps[at - 1].screen, step.screen)
+        beats.push(Beat { slide: index, screen: step.screen, heading: none, speech })
       } else {
         beats[beats.size - 1].speech.add(speech)
         idle_lines.push(step.line)
@@ -43,6 +103,11 @@ pub fn play(script: Script) -> Talk {
 // The heading is the first step. A joined mark belongs to the step before it, unless that has
 // revealed a phrase on another page, which would then never be seen.
 fn steps_of(slide: Slide, placed: Layout) -> List<Step> {
+  proved require every page in placed.pages { page.has_parents(slide.outline) }
+  claim every step in result {
+    step.screen.shows_parents(slide.outline) and step.screen.is_drawn_from(placed.pages)
+  }
+
   var steps = List<Step>(), stage = Stage(slide.outline)
   var line = slide.line, offset: Size = 0, page: Size = 0, has_revealed = false
   for mark in slide.marks {
@@ -67,8 +132,29 @@ fn page_for(mark: Mark, current: Size, placed: Layout) -> Size {
   if is_elsewhere { placed.homes[mark.first] } else { current }
 }
 
+// Whether the screen is its page, but for some whole phrases that are left blank.
+spec fn Screen.is_drawn_from(self, pages: [Page]) -> Bool {
+  @page < pages.size
+    and @lines.size == pages[@page].rows.size
+    and every at, row in pages[@page].rows {
+      (@lines[at].text == row.text and @lines[at].role == row.role)
+        or (@lines[at].text == ""
+          and @lines[at].role is :spacing
+          and row.role is :phrase(phrase)
+          and not @shows(phrase))
+    }
+}
+
+proof fn same_page_keeps_places(pages: [Page], before: Screen, after: Screen) {
+  require before.is_drawn_from(pages) and after.is_drawn_from(pages)
+  claim if before.page == after.page { keeps_places(before, after) }
+}
+
 // A hidden phrase leaves its rows blank, so that nothing moves when it comes or goes.
 fn draw(pages: [Page], page: Size, stage: Stage) -> Screen {
+  proved require every each in pages { each.has_parents(stage.outline) }
+  claim result.shows_parents(stage.outline) and result.is_drawn_from(pages)
+
   lines = pages[page].rows.map(row => match row.role {
     :phrase(at) if stage.looks[at] is :hidden => Line { text: "", role: :spacing }
     :phrase(at) => Line { text: row.text, role: row.role, is_dim: stage.looks[at] is :dim }
