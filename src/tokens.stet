@@ -142,14 +142,15 @@ fn read_size(text: Str) -> SlideSize? {
 
 fn words_of_mark(line: Int, raw: Str) -> Text {
   words = tidy(raw)
-  if words.chars.all(c => c.is_space() or unicode.is_default_ignorable(c)) {
-    fail Mistake { line, problem: :empty_mark }
-  }
-
+  if words.is_empty() { fail Mistake { line, problem: :empty_mark } }
   words
 }
 
-fn tidy(raw: Str) -> Text { unescape(raw).words().list().join(" ") }
+// Returns the words with one space between them, or nothing if none of them can be seen.
+fn tidy(raw: Str) -> Text {
+  if raw.chars.all(c => c.is_space() or unicode.is_default_ignorable(c)) { return "" }
+  unescape(raw).words().list().join(" ")
+}
 
 // As in Markdown, a backslash makes punctuation plain, and before anything else it's kept.
 fn unescape(raw: Str) -> Text {

@@ -36,6 +36,10 @@ test "headings of any level, from any editor" {
   expect contents("\u{feff}## One\t two \r\n#\r\n") == [:heading("One two"), :heading("")]
 }
 
+test "a heading that can't be seen is empty" {
+  expect first(each("# \u{a0}", "# \u{200b}")) == :heading("")
+}
+
 test "a mark that's left open is refused at the line where it opens" {
   rest = each("", "\n\nsecret]]", "\n# Next]]", "\nsecret [[b]]")
   expect split("one\n[[a{rest}") fails Mistake { line: 2, problem: :unclosed_mark }
