@@ -68,15 +68,14 @@ fn Lexer.add_prose_line(edit self, line: Int, text: Str) {
   var scanner = scan.new(text)
   while not scanner.is_at_end() {
     raw = eat_until_brackets(edit scanner)
-    if @open_mark.take() is some(open) {
-      inside = open.raw + raw
+    if edit @open_mark is some(open) {
+      open.raw.add(raw)
       if scanner.eat("[[") { fail Mistake { line: open.line, problem: :unclosed_mark } }
       if scanner.eat("]]") {
         // The last two brackets of a run close the mark, so that it can end with one, as in a[0].
-        content = read_mark(open.line, inside + scanner.eat_while("]"))
+        content = read_mark(open.line, open.raw + scanner.eat_while("]"))
         @tokens.push(Token { line: open.line, content })
-      } else {
-        @open_mark = OpenMark { line: open.line, raw: inside }
+        @open_mark = none
       }
     } else {
       if not raw.is_empty() { @tokens.push(Token { line, content: :prose(unescape(raw)) }) }

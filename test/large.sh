@@ -1,0 +1,27 @@
+#!/bin/sh
+# Runs talks that are far longer than any real one through the built program, $PROGRAM.
+set -eu
+
+# Checks that the reading copy's cues are the labels of the screens, and that there are $2 of them.
+expect_cues() {
+  "$PROGRAM" deck "$1" | awk '$1 == "┌─" && $2 == "▶" { print $3 }' > screens
+  "$PROGRAM" read "$1" | awk '/^▶/ { print $2 }' > cues
+  seq "$2" > expected
+  cmp screens expected
+  cmp cues expected
+}
+
+seq 2000 | awk '{ print "# Slide " $1 "\nSay [[- one]], [[-- two]] and [[hide: one]] more." }' > many
+expect_cues many 7999
+
+{ printf '# One slide\n[[- parent]]\n'; seq 20000 | sed 's/.*/and [[-- point &]]/'; } > crowded
+expect_cues crowded 20001
+
+# Each of that slide's 1,667 parts has the parent, so it's on every screen but the first.
+test "$("$PROGRAM" deck crowded | grep -c '• parent')" = 20001
+
+{ echo '[[a mark of'; seq 200000; echo ']]'; } > long
+code=0
+"$PROGRAM" read long 2> err || code=$?
+test "$code" = 1
+grep -q "^long:1: this phrase doesn't fit" err
