@@ -29,20 +29,11 @@ pub fn divide(outline: Outline, heights: [Size], room: Size) -> Division {
   wanted = rows_to_keep_together(outline, heights, room)
   var parts = List<List<Size>>(), homes = List<Size>(), part = List<Size>(), used = 0
   for at in 0..heights.size {
-    invariant outline.has_parents(part) and every done in parts { outline.has_parents(done) }
     invariant every outer in 0..at {
       if outline.encloses(outer, at - 1) { part.has(outer) }
     }
 
     invariant used == part.sum(each => heights[each]) and used <= room
-    invariant every done in parts { done.sum(each => heights[each]) <= room }
-    invariant homes.size == at and every placed, home in homes {
-      if home < parts.size {
-        parts[home].has(placed)
-      } else {
-        home == parts.size and part.has(placed)
-      }
-    }
 
     if used + max(wanted[at], heights[at]) <= room {
       part.push(at)

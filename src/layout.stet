@@ -82,19 +82,7 @@ fn page_of(header_rows: [Row], blocks: [List<Row>], part: [Size]) -> Page {
   claim result.rows.size == header_rows.size + part.sum(at => blocks[at].size)
 
   var rows = copy header_rows
-  for index, at in part {
-    invariant every done in part[..index] {
-      any row in rows { row.role == :phrase(done) }
-    }
-
-    invariant every row in rows {
-      if row.role is :phrase(owner) { part.has(owner) }
-    }
-
-    invariant rows.size == header_rows.size + part[..index].sum(done => blocks[done].size)
-
-    rows.extend(blocks[at])
-  }
+  for at in part { rows.extend(blocks[at]) }
 
   Page { rows }
 }

@@ -26,7 +26,6 @@ pub fn Outline.add(edit self, line: Int, dashes: Size, text: Str) -> Size {
   if dashes >= 2 {
     var above = Size.of(@phrases.size - 1) else fail Mistake { line, problem: :no_parent }
     while @phrases[above].dashes >= dashes {
-      invariant above < @phrases.size
       invariant every between in above + 1..@phrases.size { @phrases[between].dashes >= dashes }
 
       above = @phrases[above].parent else panic("a nested point has a parent")

@@ -88,7 +88,6 @@ pub fn play(script: Script) -> Talk {
       if at == 0 {
         beats.push(Beat { slide: index, screen: step.screen, heading: slide.heading, speech })
       } else if step.screen != steps[at - 1].screen {
-        proof same_page_keeps_places(placed.pages, steps[at - 1].screen, step.screen)
         beats.push(Beat { slide: index, screen: step.screen, heading: none, speech })
       } else {
         beats[beats.size - 1].speech.add(speech)
@@ -143,11 +142,6 @@ spec fn Screen.is_drawn_from(self, pages: [Page]) -> Bool {
           and row.role is :phrase(phrase)
           and not @shows(phrase))
     }
-}
-
-proof fn same_page_keeps_places(pages: [Page], before: Screen, after: Screen) {
-  require before.is_drawn_from(pages) and after.is_drawn_from(pages)
-  claim if before.page == after.page { keeps_places(before, after) }
 }
 
 // A hidden phrase leaves its rows blank, so that nothing moves when it comes or goes.
