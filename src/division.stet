@@ -10,6 +10,11 @@ pub data Division { parts: List<List<Size>>, homes: List<Size> }
 pub fn divide(outline: Outline, heights: [Size], room: Size) -> Division {
   require heights.size == outline.phrases.size
 
+  // A slide is refused only if some phrase is too tall with just its parents above it.
+  claim if fails {
+    any at in 0..heights.size { outline.path_to(at).sum(each => heights[each]) > room }
+  }
+
   // A nested point's parent is in every part that the point is in.
   claim if succeeds {
     every part in result.parts { outline.has_parents(part) }

@@ -1,11 +1,11 @@
 // Gives every phrase of a slide its place. This knows nothing of the steps, so none can move one,
 // and it isn't given the speech, so none of that can reach the screen.
 import unicode
-import extra/ucd/breaks
 import ./division
 import ./mistake { Mistake }
 import ./outline { Outline, Phrase }
 import ./tokens { SlideSize }
+import ./wrapping { wrap }
 
 pub type Role = heading | spacing | phrase(Size)
 pub data Row { text: Text, role: Role }
@@ -35,18 +35,28 @@ pub spec fn Page.has_parents(self, outline: Outline) -> Bool {
 
 // `line` is the heading's line in the script.
 pub fn lay_out(line: Int, heading: Str, outline: Outline, size: SlideSize) -> Layout {
+  // Every phrase is on a page.
+  claim if succeeds {
+    result.homes.size == outline.phrases.size and every at, home in result.homes {
+      home < result.pages.size and any row in result.pages[home].rows { row.role == :phrase(at) }
+    }
+  }
+
   claim if succeeds {
     every page in result.pages { page.has_parents(outline) and page.rows.size <= size.rows }
   }
 
-  title = if heading.is_empty() { List<Text>() } else { wrap(heading, size.columns) }
+  title = wrap(heading, size.columns)
+  if title.size > size.rows or title.any(text => unicode.display_width(text) > size.columns) {
+    fail Mistake { line, problem: :heading_too_big }
+  }
+
   if outline.phrases.is_empty() {
-    if title.size > size.rows { fail Mistake { line, problem: :heading_too_tall } }
     return Layout { pages: [title_page(title, size)], homes: [] }
   }
 
   header_rows = if title.is_empty() { 0 } else { title.size + 1 }
-  room = Size.of(size.rows - header_rows) else fail Mistake { line, problem: :heading_too_tall }
+  room = Size.of(size.rows - header_rows) else fail Mistake { line, problem: :heading_too_big }
   blocks = List.filled_by(outline.phrases.size, at => block(outline.phrases[at], at, size.columns))
   divided = division.divide(outline, blocks.map(rows => rows.size), room)
 
@@ -116,7 +126,9 @@ fn block(phrase: Phrase, at: Size, columns: Int) -> List<Row> {
 
   var rows = List<Row>()
   if phrase.parent is none { rows.push(Row { text: "", role: :spacing }) }
-  for index, words in wrap(phrase.text, columns - indent) {
+  wrapped = wrap(phrase.text, columns - indent)
+  if wrapped.is_empty() { panic("a phrase has words") }
+  for index, words in wrapped {
     has_bullet = index == 0 and phrase.dashes > 0
     bullet = if has_bullet { "{bullets[(phrase.dashes - 1) % bullets.size]} " } else { "" }
     text = unicode.pad_start(bullet, indent) + words
@@ -130,11 +142,4 @@ fn block(phrase: Phrase, at: Size, columns: Int) -> List<Row> {
   }
 
   rows
-}
-
-// `breaks.wrap` would let a long URL run off the slide.
-fn wrap(text: Str, columns: Int) -> List<Text> {
-  rows = breaks.wrap_with_measure(text, F64(columns), piece => F64(unicode.display_width(piece)))
-  if rows.is_empty() { panic("words take at least one row") }
-  rows.map(row => row.to_text())
 }

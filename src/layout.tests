@@ -43,7 +43,7 @@ test "what can't fit is refused" {
   long = "sixteen-columns! ".repeat(5)
   expect pages_of("[[size: 16x4]]\n# {long}\n{each("", "[[a]]")}") fails Mistake {
     line: 2,
-    problem: :heading_too_tall,
+    problem: :heading_too_big,
   }
 
   expect pages_of("[[size: 16x4]]\n# A\n[[{long}]]") fails Mistake { line: 3, problem: :too_tall }

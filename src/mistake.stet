@@ -16,7 +16,7 @@ pub table Problem   | message: Str {
   empty_script      | "the script is empty"
   too_tall          | "this phrase doesn't fit on a slide under its heading and parents. Shorten them, or set a larger size"
   too_deep          | "this point is nested too deeply for the slide's width"
-  heading_too_tall  | "this heading doesn't fit on a slide. Shorten it, or set a larger size"
+  heading_too_big   | "this heading doesn't fit on a slide. Shorten it, or set a larger size"
   bad_size          | "a size is columns by rows, from 16x4 to 1000x1000, as in [[size: 60x16]]"
   late_size         | "the size has to be the first thing in the script"
 }

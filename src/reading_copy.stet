@@ -1,9 +1,9 @@
 // Prints the talk for the speaker to read, with each cue in the margin. Her own words are always
 // indented, so nothing that she writes can be taken for a cue.
 import unicode
-import extra/ucd/breaks
 import ./deck
 import ./talk { Beat, Talk }
+import ./wrapping { wrap }
 
 const margin_columns = 8
 const text_columns = 64
@@ -48,21 +48,16 @@ fn rows_of(beats: [Beat]) -> List<Row> {
 fn passage(beat: Beat) -> List<Text> {
   var rows = List<Text>()
   if beat.heading is some(heading) and not heading.is_empty() {
-    rows = wrap(heading)
+    rows = wrap(heading, text_columns)
     width = rows.map(row => unicode.display_width(row)).max() else panic("a heading has a row")
     rows.extend(["═".repeat(width), ""])
   }
 
   for at, paragraph in beat.speech.split('\n').list() {
     if at > 0 and (rows.size == 1 or rows.last() != "") { rows.push("") }
-    rows.append(wrap(paragraph))
+    rows.append(wrap(paragraph, text_columns))
     if rows.is_empty() { rows.push("") }
   }
 
   rows
-}
-
-fn wrap(text: Str) -> List<Text> {
-  if text.is_blank() { return [] }
-  breaks.wrap(text.words().list().join(" "), breaks.WrapOptions { columns: text_columns })
 }
