@@ -17,3 +17,24 @@
 4. Prose that I didn't mark never reaches the screen.
 5. Every phrase that I marked is shown whole, inside the slide. If it can't be, I'm told so.
 6. My reading copy has all of my words, in order.
+
+## Other rules
+- The talk opens on its first slide, which has no cue. Anything before the first heading goes on a
+  slide without one, so opening remarks are made to a blank screen.
+- `##` and longer runs start a slide just as `#` does. A heading with no phrases is centered.
+- A phrase keeps its rows while it's hidden, so hiding one doesn't make room for another.
+- A divided slide's parts are numbered under its heading, and the advance that reveals a part's first
+  phrase also turns to it. A repeated parent is as dim or bright as it was.
+- Joined marks whose phrases fall on several parts take one advance, and one cue, for each part.
+- `show:` turns back to the part that has its phrase, unless the phrase is repeated on this one.
+- A point that appears brings back a hidden parent, and leaves a dim one dim. `dim:` doesn't bring
+  back what's hidden.
+- Any step that leaves the screen as it was gets no cue, and a warning. The exit code is still 0.
+- Hiding a phrase in the step that first reveals it is a mistake.
+- Names in `dim:`, `hide:` and `show:` ignore case. Of two identical phrases, they mean the later.
+- A point can only nest under a list item, and not under a plain line.
+- A phrase is never divided between parts. One that doesn't fit under its heading and parents is a
+  mistake. A word that's wider than a row is split.
+- A size is from 16x4 to 1000x1000. `present` asks for a larger terminal if the slide doesn't fit.
+- A script is UTF-8, with no control characters but tabs and line endings. Only its first mistake is
+  reported.
