@@ -1,161 +1,7 @@
-// Checks the rules in NOTES.md on generated talks, by reading the printed slides and the printed
-// reading copy as a speaker would.
-import unicode
-import ./deck
+// Checks the rules in NOTES.md on generated talks, by reading both printouts.
+import ./author { Move, write_talk }
 import ./mistake { Mistake }
-import ./reading_copy
-import ./script
-import ./talk
-
-type Small = Int where 0 <= it <= 3
-
-type Move =
-  | heading
-  | paragraph
-  | phrase(is_joined: Bool, dashes: Small, length: Small)
-  | dim(is_joined: Bool, back: u8)
-  | show(is_joined: Bool, back: u8)
-  | hide(back: u8)
-
-// Every word of a generated phrase is unique, so it can be found in the output.
-data Written { words: List<Text>, dashes: Int, parent: Int?, slide: Int, is_joined: Bool }
-
-// `look` is "" for a hidden phrase, "~" for a dim one and " " for a bright one. `steps` has the
-// slide's number and the looks after each step, as they'd be if no slide were divided.
-type Author {
-  source: Text,
-  spoken: List<Text> = [],
-  phrases: List<Written> = [],
-  slide: Int = 0,
-  looks: List<Text> = [],
-  steps: List<(Int, List<Text>)> = [],
-}
-
-fn write_talk(size: Str, moves: [Move]) -> Author {
-  var author = Author { source: "[[size: {size}]]\n# H0\n", spoken: ["H0"] }
-  for at, move in moves {
-    author.make(move)
-    author.source.add(" secret{at} ")
-    author.spoken.push("secret{at}")
-  }
-
-  author.end_step()
-  author
-}
-
-fn Author.make(edit self, move: Move) {
-  match move {
-    :heading => {
-      @end_step()
-      @slide += 1
-      @looks = @looks.map(_ => "")
-      @source.add("\n# H{@slide}\n")
-      @spoken.push("H{@slide}")
-    }
-    :paragraph => @source.add("\n\n")
-    :phrase(is_joined, dashes, length) => @add_phrase(is_joined, dashes, length)
-    :dim(is_joined, back) => @change("dim", is_joined, back)
-    :show(is_joined, back) => @change("show", is_joined, back)
-    :hide(back) => @change("hide", false, back)
-  }
-}
-
-fn Author.end_step(edit self) { @steps.push((@slide, @looks)) }
-
-fn Author.add_mark(edit self, is_joined: Bool, inside: Str) {
-  if not is_joined { @end_step() }
-  @source.add(if is_joined { "[[+ {inside}]]" } else { "[[{inside}]]" })
-}
-
-fn Author.add_phrase(edit self, is_joined: Bool, wanted_dashes: Int, length: Int) {
-  above = if @phrases.last() is some(last) and last.slide == @slide { last.dashes } else { 0 }
-  dashes = min(wanted_dashes, above + 1)
-  parent = if dashes > 1 {
-    @phrases.find_last_where(each => each.dashes == dashes - 1)
-  } else {
-    none
-  }
-
-  words = List.filled_by(length + 1, at => "w{@phrases.size}x{at}")
-  @add_mark(is_joined, "{"-".repeat(dashes)} {words.join(" ")}")
-  @spoken.extend(words)
-  @phrases.push(Written { words, dashes, parent, slide: @slide, is_joined })
-  @looks.push(" ")
-  @bring_back_parents(@phrases.size - 1)
-}
-
-fn Author.change(edit self, verb: Str, is_joined: Bool, back: u8) {
-  count = @phrases.count(each => each.slide == @slide)
-  if count == 0 { return }
-
-  target = @phrases.size - 1 - Int(back) % count
-  @add_mark(is_joined, "{verb}: {@phrases[target].words[0]}")
-  for at in 0..@phrases.size {
-    if not @is_under(at, target) { continue }
-    if verb == "show" { @looks[at] = " " }
-    if verb == "hide" { @looks[at] = "" }
-    if verb == "dim" and @looks[at] == " " { @looks[at] = "~" }
-  }
-
-  if verb == "show" { @bring_back_parents(target) }
-}
-
-fn Author.is_under(self, at: Int, target: Int) -> Bool {
-  at == target or (@phrases[at].parent is some(parent) and @is_under(parent, target))
-}
-
-fn Author.bring_back_parents(edit self, child: Int) {
-  for at in 0..child {
-    if @is_under(child, at) and @looks[at] == "" { @looks[at] = " " }
-  }
-}
-
-// A printed screen: its label, its rows without the box, and the row and column of each word.
-data Shown { label: Text, rows: List<Text> = [], places: Map<Text, (Int, Int)> = Map() }
-
-fn read_deck(source: Str, columns: Int, rows: Int) -> List<Shown> {
-  var screens = List<Shown>()
-  for box in deck.format(talk.play(script.parse(source))).split_text("\n\n") {
-    lines = box.lines()
-    expect lines.size == rows + 2 and lines.all(line => unicode.display_width(line) == columns + 6)
-    var screen = Shown { label: lines[0].trim_prefix("┌─ ").cut_text(" ─").0 }
-    for row, line in lines[1..rows + 1] {
-      screen.rows.push(line.trim_prefix("│").trim_suffix("│"))
-      for word in line.words() {
-        (before, _) = line.cut_text(word)
-        if word.starts_with("w") { screen.places[word] = (row, before.char_count()) }
-      }
-    }
-
-    screens.push(screen)
-  }
-
-  screens
-}
-
-// Returns the words that are read at the start, and then after each cue.
-fn read_copy(source: Str) -> List<List<Text>> {
-  var passages: List<List<Text>> = [[]]
-  for line in reading_copy.format(talk.play(script.parse(source))).lines() {
-    words = line.words().map(word => "{word}")
-    has_cue = line.starts_with("▶")
-    if has_cue {
-      expect words[1] == "{passages.size}"
-      passages.push([])
-    }
-
-    for word in words[if has_cue { 2 } else { 0 }..] {
-      if not word.starts_with("═") { passages[passages.size - 1].push(word) }
-    }
-  }
-
-  passages
-}
-
-fn Shown.look_of(self, phrase: Written) -> Text {
-  (row, _) = @places.get(phrase.words[0]) else return ""
-  @rows[row][..1]
-}
+import ./printouts { read_copy, read_deck }
 
 // These hold the heading and the tallest path of phrases, and little else.
 type CrowdedRows = Int where 11 <= it <= 14

@@ -1,0 +1,54 @@
+// Reads the printed slides and the printed reading copy, as a speaker would.
+import unicode
+import ./author { Written }
+import ./deck
+import ./reading_copy
+import ./script
+import ./talk
+
+// A printed screen: its label, its rows without the box, and the row and column of each word.
+pub data Shown { label: Text, rows: List<Text> = [], places: Map<Text, (Int, Int)> = Map() }
+
+pub fn read_deck(source: Str, columns: Int, rows: Int) -> List<Shown> {
+  var screens = List<Shown>()
+  for box in deck.format(talk.play(script.parse(source))).split_text("\n\n") {
+    lines = box.lines()
+    expect lines.size == rows + 2 and lines.all(line => unicode.display_width(line) == columns + 6)
+    var screen = Shown { label: lines[0].trim_prefix("┌─ ").cut_text(" ─").0 }
+    for row, line in lines[1..rows + 1] {
+      screen.rows.push(line.trim_prefix("│").trim_suffix("│"))
+      for word in line.words() {
+        (before, _) = line.cut_text(word)
+        if word.starts_with("w") { screen.places[word] = (row, before.char_count()) }
+      }
+    }
+
+    screens.push(screen)
+  }
+
+  screens
+}
+
+// Returns the words that are read at the start, and then after each cue.
+pub fn read_copy(source: Str) -> List<List<Text>> {
+  var passages: List<List<Text>> = [[]]
+  for line in reading_copy.format(talk.play(script.parse(source))).lines() {
+    words = line.words().map(word => "{word}")
+    has_cue = line.starts_with("▶")
+    if has_cue {
+      expect words[1] == "{passages.size}"
+      passages.push([])
+    }
+
+    for word in words[if has_cue { 2 } else { 0 }..] {
+      if not word.starts_with("═") { passages[passages.size - 1].push(word) }
+    }
+  }
+
+  passages
+}
+
+pub fn Shown.look_of(self, phrase: Written) -> Text {
+  (row, _) = @places.get(phrase.words[0]) else return ""
+  @rows[row][..1]
+}
