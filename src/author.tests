@@ -1,6 +1,8 @@
 // Writes a talk from generated moves, and remembers what was meant by each of them.
+import random
 
 pub type Small = Int where 0 <= it <= 3
+pub type Verb = show | dim | hide
 
 pub type Move =
   | heading
@@ -10,95 +12,116 @@ pub type Move =
   | show(is_joined: Bool, back: u8)
   | hide(back: u8)
 
-// Every word of a generated phrase is unique, so it can be found in the output.
-pub data Written { words: List<Text>, dashes: Int, parent: Int?, slide: Int, is_joined: Bool }
+// Every word of a generated phrase is unique, so it can be found in the output. `parent` is a
+// position on the same slide.
+pub data Phrase { words: List<Text>, dashes: Int, parent: Int?, is_joined: Bool }
 
-// `look` is "" for a hidden phrase, "~" for a dim one and " " for a bright one. `steps` has the
-// slide's number and the looks after each step, as they'd be if no slide were divided.
-pub data Author {
-  source: Text,
-  spoken: List<Text> = [],
-  phrases: List<Written> = [],
-  slide: Int = 0,
-  looks: List<Text> = [],
-  steps: List<(Int, List<Text>)> = [],
+// Where a mark or a heading stands: its line in the script, and how many words are spoken before
+// it.
+pub data Spot { line: Int, word: Int }
+
+pub data Mark { spot: Spot, is_joined: Bool, verb: Verb, target: Int }
+
+pub data Slide {
+  spot: Spot,
+  heading: List<Text>,
+  phrases: List<Phrase> = [],
+  marks: List<Mark> = [],
 }
 
-pub fn write_talk(size: Str, moves: [Move]) -> Author {
-  var author = Author { source: "[[size: {size}]]\n# H0\n", spoken: ["H0"] }
+pub data Author {
+  columns: Int,
+  rows: Int,
+  source: Text,
+  spoken: List<Text> = [],
+  slides: List<Slide> = [],
+}
+
+pub fn write_talk(columns: Int, rows: Int, moves: [Move]) -> Author {
+  var author = Author { columns, rows, source: "[[size: {columns}x{rows}]]" }
+  author.add_heading()
   for at, move in moves {
     author.make(move)
-    author.source.add(" secret{at} ")
+    author.source.add(" secret{at}\n")
     author.spoken.push("secret{at}")
   }
 
-  author.end_step()
   author
+}
+
+// A generated list of moves seldom stays on one slide for long. These fill several parts of one.
+pub fn crowding_moves(seed: u64) -> List<Move> {
+  var rng = random.new(seed), moves = List<Move>()
+  for _ in 0..40 {
+    is_joined = rng.chance(0.35)
+    back = u8(rng.below(if rng.chance(0.5) { 4 } else { 40 }))
+    moves.push(match rng.below(30) {
+      0 => :heading
+      1 => :paragraph
+      2..=6 => :dim(is_joined, back)
+      7..=11 => :show(is_joined, back)
+      12..=15 => :hide(back)
+      16..=19 => :phrase(is_joined, rng.below(2), rng.below(4))
+      else => :phrase(is_joined, 2 + rng.below(2), rng.below(4))
+    })
+  }
+
+  moves
+}
+
+// Whether the phrase at `at` is the one at `target`, or is nested somewhere under it.
+pub fn Slide.is_under(self, at: Int, target: Int) -> Bool {
+  at == target or (@phrases[at].parent is some(parent) and @is_under(parent, target))
 }
 
 fn Author.make(edit self, move: Move) {
   match move {
-    :heading => {
-      @end_step()
-      @slide += 1
-      @looks = @looks.map(_ => "")
-      @source.add("\n# H{@slide}\n")
-      @spoken.push("H{@slide}")
-    }
+    :heading => @add_heading()
     :paragraph => @source.add("\n\n")
     :phrase(is_joined, dashes, length) => @add_phrase(is_joined, dashes, length)
-    :dim(is_joined, back) => @change("dim", is_joined, back)
-    :show(is_joined, back) => @change("show", is_joined, back)
-    :hide(back) => @change("hide", false, back)
+    :dim(is_joined, back) => @add_change(:dim, is_joined, back)
+    :show(is_joined, back) => @add_change(:show, is_joined, back)
+    :hide(back) => @add_change(:hide, false, back)
   }
 }
 
-fn Author.end_step(edit self) { @steps.push((@slide, @looks)) }
+fn Author.here(self) -> Spot { Spot { line: @source.count("\n") + 1, word: @spoken.size } }
+fn Author.slide(self) -> edit Slide { @slides[@slides.size - 1] }
 
-fn Author.add_mark(edit self, is_joined: Bool, inside: Str) {
-  if not is_joined { @end_step() }
+fn Author.add_heading(edit self) {
+  heading: List<Text> = ["H{@slides.size}"]
+  @source.add("\n")
+  @slides.push(Slide { spot: @here(), heading })
+  @source.add("# {heading.join(" ")}\n")
+  @spoken.extend(heading)
+}
+
+fn Author.add_mark(edit self, is_joined: Bool, verb: Verb, target: Int, inside: Str) {
+  spot = @here()
+  @slide().marks.push(Mark { spot, is_joined, verb, target })
   @source.add(if is_joined { "[[+ {inside}]]" } else { "[[{inside}]]" })
 }
 
 fn Author.add_phrase(edit self, is_joined: Bool, wanted_dashes: Int, length: Int) {
-  above = if @phrases.last() is some(last) and last.slide == @slide { last.dashes } else { 0 }
-  dashes = min(wanted_dashes, above + 1)
+  phrases = @slide().phrases
+  dashes = min(wanted_dashes, (phrases.last()?.dashes else 0) + 1)
   parent = if dashes > 1 {
-    @phrases.find_last_where(each => each.dashes == dashes - 1)
+    phrases.find_last_where(each => each.dashes == dashes - 1)
   } else {
     none
   }
 
-  words = List.filled_by(length + 1, at => "w{@phrases.size}x{at}")
-  @add_mark(is_joined, "{"-".repeat(dashes)} {words.join(" ")}")
+  number = @slides.sum(slide => slide.phrases.size)
+  words = List.filled_by(length + 1, at => "w{number}x{at}")
+  @add_mark(is_joined, :show, phrases.size, "{"-".repeat(dashes)} {words.join(" ")}")
   @spoken.extend(words)
-  @phrases.push(Written { words, dashes, parent, slide: @slide, is_joined })
-  @looks.push(" ")
-  @bring_back_parents(@phrases.size - 1)
+  @slide().phrases.push(Phrase { words, dashes, parent, is_joined })
 }
 
-fn Author.change(edit self, verb: Str, is_joined: Bool, back: u8) {
-  count = @phrases.count(each => each.slide == @slide)
-  if count == 0 { return }
+fn Author.add_change(edit self, verb: Verb, is_joined: Bool, back: u8) {
+  phrases = @slide().phrases
+  if phrases.is_empty() { return }
 
-  target = @phrases.size - 1 - Int(back) % count
-  @add_mark(is_joined, "{verb}: {@phrases[target].words[0]}")
-  for at in 0..@phrases.size {
-    if not @is_under(at, target) { continue }
-    if verb == "show" { @looks[at] = " " }
-    if verb == "hide" { @looks[at] = "" }
-    if verb == "dim" and @looks[at] == " " { @looks[at] = "~" }
-  }
-
-  if verb == "show" { @bring_back_parents(target) }
-}
-
-fn Author.is_under(self, at: Int, target: Int) -> Bool {
-  at == target or (@phrases[at].parent is some(parent) and @is_under(parent, target))
-}
-
-fn Author.bring_back_parents(edit self, child: Int) {
-  for at in 0..child {
-    if @is_under(child, at) and @looks[at] == "" { @looks[at] = " " }
-  }
+  target = phrases.size - 1 - Int(back) % phrases.size
+  @add_mark(is_joined, verb, target, "{verb.name}: {phrases[target].words[0]}")
 }

@@ -1,6 +1,5 @@
 // Reads the printed slides and the printed reading copy, as a speaker would.
 import unicode
-import ./author { Written }
 import ./deck
 import ./reading_copy
 import ./script
@@ -16,7 +15,7 @@ pub fn read_deck(source: Str, columns: Int, rows: Int) -> List<Shown> {
     expect lines.size == rows + 2 and lines.all(line => unicode.display_width(line) == columns + 6)
     var screen = Shown { label: lines[0].trim_prefix("┌─ ").cut_text(" ─").0 }
     for row, line in lines[1..rows + 1] {
-      screen.rows.push(line.trim_prefix("│").trim_suffix("│"))
+      screen.rows.push(line.trim_prefix("│").trim_suffix("│").trim_end())
       for word in line.words() {
         (before, _) = line.cut_text(word)
         if word.starts_with("w") { screen.places[word] = (row, before.char_count()) }
@@ -46,9 +45,4 @@ pub fn read_copy(source: Str) -> List<List<Text>> {
   }
 
   passages
-}
-
-pub fn Shown.look_of(self, phrase: Written) -> Text {
-  (row, _) = @places.get(phrase.words[0]) else return ""
-  @rows[row][..1]
 }

@@ -1,14 +1,46 @@
 // Checks the rules in NOTES.md on generated talks, by reading both printouts.
-import ./author { Move, write_talk }
+import ./author { Author, Move, crowding_moves, write_talk }
 import ./mistake { Mistake }
+import ./model
 import ./printouts { read_copy, read_deck }
+import ./script
+import ./talk
 
 // These hold the heading and the tallest path of phrases, and little else.
 type CrowdedRows = Int where 11 <= it <= 14
 
 test "the rules hold however slides are divided" (moves: List<Move>, rows: CrowdedRows) {
-  author = write_talk("20x{rows}", moves)
-  screens = read_deck(author.source, 20, rows)
+  check_rules(write_talk(20, rows, moves))
+}
+
+test "the rules hold on slides of many parts" (seed: u64, rows: CrowdedRows) {
+  check_rules(write_talk(20, rows, crowding_moves(seed)))
+}
+
+test "undivided slides match the model" (moves: List<Move>) {
+  check_against_model(write_talk(60, 4 + 2 * min(moves.size, 400), moves.first_items(400)))
+}
+
+test "divided slides match the model" (moves: List<Move>, rows: CrowdedRows) {
+  check_against_model(write_talk(20, rows, moves))
+}
+
+test "slides of many parts match the model" (seed: u64, rows: CrowdedRows) {
+  check_against_model(write_talk(20, rows, crowding_moves(seed)))
+}
+
+// Compares every row of every screen, the place of every cue, and the line of every warning.
+fn check_against_model(author: Author) {
+  expected = model.perform(author)
+  screens = read_deck(author.source, author.columns, author.rows)
+  expect screens.map(screen => screen.rows) == expected.screens.map(screen => screen.rows)
+  expect read_copy(author.source) == expected.passages(author.spoken)
+  expect talk.play(script.parse(author.source)).idle_lines == expected.warned_lines
+}
+
+// Looks for what must never happen. This doesn't use the model, which could share a mistake.
+fn check_rules(author: Author) {
+  screens = read_deck(author.source, author.columns, author.rows)
   passages = read_copy(author.source)
 
   // Each advance has one cue, and the copy has all of her words.
@@ -17,7 +49,7 @@ test "the rules hold however slides are divided" (moves: List<Move>, rows: Crowd
   expect passages.flat_map(words => words) == author.spoken
 
   // A phrase comes up at the last cue before she says it, which is next to it unless it's joined.
-  for phrase in author.phrases {
+  for phrase in author.slides.flat_map(slide => slide.phrases) {
     cue = screens.find_where(screen => screen.places.has(phrase.words[0])) else panic("never shown")
     expect passages[cue].has(phrase.words[0])
     expect phrase.is_joined or passages[cue][0] == phrase.words[0]
@@ -25,10 +57,14 @@ test "the rules hold however slides are divided" (moves: List<Move>, rows: Crowd
 
   for cue, screen in screens {
     expect not screen.rows.any(row => row.contains("secret"))
-    for phrase in author.phrases {
-      if not phrase.words.any(word => screen.places.has(word)) { continue }
-      expect phrase.words.all(word => screen.places.has(word))
-      if phrase.parent is some(parent) { expect screen.look_of(author.phrases[parent]) != "" }
+    for slide in author.slides {
+      for phrase in slide.phrases {
+        if not phrase.words.any(word => screen.places.has(word)) { continue }
+        expect phrase.words.all(word => screen.places.has(word))
+        if phrase.parent is some(parent) {
+          expect screen.places.has(slide.phrases[parent].words[0])
+        }
+      }
     }
 
     // The first two rows name the slide and its part.
@@ -39,25 +75,6 @@ test "the rules hold however slides are divided" (moves: List<Move>, rows: Crowd
       }
     }
   }
-}
-
-test "undivided slides match a plain model of the steps" (moves: List<Move>) {
-  rows = 4 + 2 * min(moves.size, 400)
-  author = write_talk("60x{rows}", moves.first_items(400))
-  var expected = author.steps.map(((slide, looks)) => {
-    ("H{slide}", looks + List.filled(author.phrases.size - looks.size, ""))
-  })
-
-  expected.dedup()
-
-  actual = read_deck(author.source, 60, rows).map(screen => {
-    (
-      "{screen.rows.join("").trim().cut(' ').0}",
-      author.phrases.map(phrase => screen.look_of(phrase)),
-    )
-  })
-
-  expect actual == expected
 }
 
 type Scrap = Int where 0 <= it < scraps.size

@@ -1,0 +1,152 @@
+// A slow, plain version of the rules in README.md and NOTES.md. It starts from what the author
+// meant, and shares no code with the program.
+import ./author { Author, Mark, Slide, Spot }
+
+type Look = hidden | dim | bright
+
+// A screen's rows begin with the deck's margin. It comes up after `word` words have been spoken.
+pub data Screen { rows: List<Text>, word: Int }
+
+pub data Expected { screens: List<Screen> = [], warned_lines: List<Int> = [] }
+
+pub fn perform(author: Author) -> Expected {
+  var expected = Expected {}
+  for slide in author.slides {
+    var player = Player {
+      sheet: Sheet { slide, columns: author.columns, rows: author.rows },
+      step: slide.spot,
+    }
+
+    player.parts = player.sheet.parts()
+    for mark in slide.marks { player.follow(mark, edit expected) }
+    player.end_step(edit expected)
+  }
+
+  expected
+}
+
+// Returns the words that are read at the start, and then after each cue.
+pub fn Expected.passages(self, spoken: [Text]) -> List<List<Text>> {
+  List.filled_by(@screens.size, at => {
+    copy spoken[@screens[at].word..@screens.get(at + 1)?.word else spoken.size]
+  })
+}
+
+// `looks` has an entry for each phrase that has been written so far.
+type Player {
+  sheet: Sheet,
+  step: Spot,
+  parts: List<List<Int>> = [],
+  part: Int = 0,
+  looks: List<Look> = [],
+  step_shows: Bool = false,
+  last_seen: (Int, List<Text>)? = none,
+}
+
+fn Player.follow(edit self, mark: Mark, edit expected: Expected) {
+  turns = mark.verb is :show and not @parts[@part].has(mark.target)
+  if not mark.is_joined or (turns and @step_shows) {
+    @end_step(edit expected)
+    (@step, @step_shows) = (mark.spot, false)
+  }
+
+  if turns {
+    @part = @parts.find_where(part => part.has(mark.target)) else panic("on no part")
+  }
+
+  if mark.verb is :show { @step_shows = true }
+  if mark.target == @looks.size { @looks.push(:hidden) }
+  for at in 0..@looks.size {
+    is_named = @sheet.slide.is_under(at, mark.target)
+    is_above = @sheet.slide.is_under(mark.target, at)
+    match mark.verb {
+      :show => if is_named or (is_above and @looks[at] is :hidden) { @looks[at] = :bright }
+      :dim => if is_named and @looks[at] is :bright { @looks[at] = :dim }
+      :hide => if is_named { @looks[at] = :hidden }
+    }
+  }
+}
+
+fn Player.end_step(edit self, edit expected: Expected) {
+  var rows = @sheet.header(@part + 1, @parts.size).map(row => "  {row}".trim_end() + "")
+  for at in @parts[@part] {
+    for row in @sheet.block(at) {
+      rows.push(match @looks.get(at) else Look.hidden {
+        _ if row.is_empty() => ""
+        :hidden => ""
+        :dim => "~ {row}"
+        :bright => "  {row}"
+      })
+    }
+  }
+
+  rows.grow_to(@sheet.rows, "")
+  if @last_seen == (@part, rows) {
+    expected.warned_lines.push(@step.line)
+  } else {
+    expected.screens.push(Screen { rows, word: @step.word })
+  }
+
+  @last_seen = (@part, rows)
+}
+
+type Sheet { slide: Slide, columns: Int, rows: Int }
+
+// Generated words are ASCII, and are never wider than a row.
+fn fill(words: [Text], columns: Int) -> List<Text> {
+  if words.is_empty() { return [] }
+
+  var count = words.size
+  while words[..count].join(" ").size > columns { count -= 1 }
+  [words[..count].join(" ")] + fill(words[count..], columns)
+}
+
+fn Sheet.header(self, part: Int, part_count: Int) -> List<Text> {
+  title = fill(@slide.heading, @columns)
+  if @slide.phrases.is_empty() {
+    centered = title.map(row => " ".repeat((@columns - row.size) / 2) + row)
+    return List.filled((@rows - title.size) / 2, "") + centered
+  }
+
+  label = if part_count == 1 { "" } else { " {part}/{part_count}" }
+  title + ["─".repeat(@columns - label.size) + label]
+}
+
+fn Sheet.block(self, at: Int) -> List<Text> {
+  phrase = @slide.phrases[at]
+  bullet = ["", "• ", "  – ", "    · "][phrase.dashes]
+  indent = " ".repeat(bullet.char_count())
+  var rows: List<Text> = if phrase.dashes <= 1 { [""] } else { [] }
+  for index, row in fill(phrase.words, @columns - indent.size) {
+    rows.push(if index == 0 { bullet + row } else { indent + row })
+  }
+
+  rows
+}
+
+fn Sheet.parts(self) -> List<List<Int>> {
+  var parts: List<List<Int>> = [[]]
+  for at in 0..@slide.phrases.size {
+    if not @fits(parts[parts.size - 1] + @kept_together(at)) { parts.push(@parents_of(at)) }
+    parts[parts.size - 1].push(at)
+  }
+
+  parts
+}
+
+// An item stays with all of its points if they fit on one part, and otherwise with its first.
+fn Sheet.kept_together(self, at: Int) -> List<Int> {
+  family = @positions().filter(each => @slide.is_under(each, at))
+  if family.size == 1 or @fits(@parents_of(at) + family) { return family }
+  [at] + @kept_together(at + 1)
+}
+
+fn Sheet.parents_of(self, at: Int) -> List<Int> {
+  @positions().filter(each => each != at and @slide.is_under(at, each))
+}
+
+fn Sheet.positions(self) -> List<Int> { List.filled_by(@slide.phrases.size, at => Int(at)) }
+
+fn Sheet.fits(self, part: [Int]) -> Bool {
+  @header(1, 1).size + part.sum(at => @block(at).size) <= @rows
+}
