@@ -4,13 +4,22 @@ import random
 pub type Small = Int where 0 <= it <= 3
 pub type Verb = show | dim | hide
 
-pub type Move =
-  | heading
-  | paragraph
+// A long heading wraps on a narrow slide.
+pub table Title | word_count: Int {
+  missing       | 0
+  short         | 1
+  long          | 4
+}
+
+pub type Action =
+  | heading(Title)
   | phrase(is_joined: Bool, dashes: Small, length: Small)
-  | dim(is_joined: Bool, back: u8)
-  | show(is_joined: Bool, back: u8)
-  | hide(back: u8)
+  | change(verb: Verb, is_joined: Bool, back: u8)
+
+// What separates an action from the one before it.
+pub type Gap = prose | space | line_break | paragraph
+
+pub data Move { gap: Gap, action: Action }
 
 // Every word of a generated phrase is unique, so it can be found in the output. `parent` is a
 // position on the same slide.
@@ -29,23 +38,30 @@ pub data Slide {
   marks: List<Mark> = [],
 }
 
+// `unseen` has the phrases that the latest step reveals. `refused` has the scripts that she'd have
+// had by hiding one of those in the same step, each of which ends with that mark.
 pub data Author {
   columns: Int,
   rows: Int,
   source: Text,
   spoken: List<Text> = [],
   slides: List<Slide> = [],
+  unseen: List<Int> = [],
+  refused: List<Text> = [],
 }
 
 pub fn write_talk(columns: Int, rows: Int, moves: [Move]) -> Author {
   var author = Author { columns, rows, source: "[[size: {columns}x{rows}]]" }
-  author.add_heading()
-  for at, move in moves {
-    author.make(move)
-    author.source.add(" secret{at}\n")
-    author.spoken.push("secret{at}")
+  for move in moves {
+    author.add_gap(move.gap)
+    match move.action {
+      :heading(title) => author.add_heading(title)
+      :phrase(is_joined, dashes, length) => author.add_phrase(is_joined, dashes, length)
+      :change(verb, is_joined, back) => author.add_change(verb, is_joined, back)
+    }
   }
 
+  author.add_gap(:prose)
   author
 }
 
@@ -55,54 +71,67 @@ pub fn crowding_moves(seed: u64) -> List<Move> {
   for _ in 0..40 {
     is_joined = rng.chance(0.35)
     back = u8(rng.below(if rng.chance(0.5) { 4 } else { 40 }))
-    moves.push(match rng.below(30) {
-      0 => :heading
-      1 => :paragraph
-      2..=6 => :dim(is_joined, back)
-      7..=11 => :show(is_joined, back)
-      12..=15 => :hide(back)
-      16..=19 => :phrase(is_joined, rng.below(2), rng.below(4))
+    action: Action = match rng.below(30) {
+      _ if moves.is_empty() => :heading(pick(edit rng, Title.all))
+      0 => :heading(pick(edit rng, Title.all))
+      1..=14 => :change(pick(edit rng, Verb.all), is_joined, back)
+      15..=19 => :phrase(is_joined, rng.below(2), rng.below(4))
       else => :phrase(is_joined, 2 + rng.below(2), rng.below(4))
-    })
+    }
+
+    moves.push(Move { gap: pick(edit rng, Gap.all), action })
   }
 
   moves
 }
+
+fn pick<T: Copy>(edit rng: random.Rng, choices: [T]) -> T { choices[rng.below(choices.size)] }
 
 // Whether the phrase at `at` is the one at `target`, or is nested somewhere under it.
 pub fn Slide.is_under(self, at: Int, target: Int) -> Bool {
   at == target or (@phrases[at].parent is some(parent) and @is_under(parent, target))
 }
 
-fn Author.make(edit self, move: Move) {
-  match move {
-    :heading => @add_heading()
-    :paragraph => @source.add("\n\n")
-    :phrase(is_joined, dashes, length) => @add_phrase(is_joined, dashes, length)
-    :dim(is_joined, back) => @add_change(:dim, is_joined, back)
-    :show(is_joined, back) => @add_change(:show, is_joined, back)
-    :hide(back) => @add_change(:hide, false, back)
-  }
-}
-
 fn Author.here(self) -> Spot { Spot { line: @source.count("\n") + 1, word: @spoken.size } }
 fn Author.slide(self) -> edit Slide { @slides[@slides.size - 1] }
 
-fn Author.add_heading(edit self) {
-  heading: List<Text> = ["H{@slides.size}"]
+// Anything before the first heading goes on a slide without one.
+fn Author.open_talk(edit self) {
+  if @slides.is_empty() { @slides.push(Slide { spot: @here(), heading: [] }) }
+}
+
+fn Author.add_gap(edit self, gap: Gap) {
+  match gap {
+    :prose => {
+      @open_talk()
+      word = "secret{@spoken.size}"
+      @source.add(" {word} ")
+      @spoken.push(word)
+    }
+    :space => @source.add(" ")
+    :line_break => @source.add("\n")
+    :paragraph => @source.add("\n\n")
+  }
+}
+
+fn Author.add_heading(edit self, title: Title) {
+  heading = List.filled_by(title.word_count, at => "H{@slides.size}word{at}")
   @source.add("\n")
   @slides.push(Slide { spot: @here(), heading })
   @source.add("# {heading.join(" ")}\n")
   @spoken.extend(heading)
+  @unseen.clear()
 }
 
 fn Author.add_mark(edit self, is_joined: Bool, verb: Verb, target: Int, inside: Str) {
   spot = @here()
   @slide().marks.push(Mark { spot, is_joined, verb, target })
   @source.add(if is_joined { "[[+ {inside}]]" } else { "[[{inside}]]" })
+  if not is_joined { @unseen.clear() }
 }
 
 fn Author.add_phrase(edit self, is_joined: Bool, wanted_dashes: Int, length: Int) {
+  @open_talk()
   phrases = @slide().phrases
   dashes = min(wanted_dashes, (phrases.last()?.dashes else 0) + 1)
   parent = if dashes > 1 {
@@ -115,13 +144,17 @@ fn Author.add_phrase(edit self, is_joined: Bool, wanted_dashes: Int, length: Int
   words = List.filled_by(length + 1, at => "w{number}x{at}")
   @add_mark(is_joined, :show, phrases.size, "{"-".repeat(dashes)} {words.join(" ")}")
   @spoken.extend(words)
+  @unseen.push(phrases.size)
   @slide().phrases.push(Phrase { words, dashes, parent, is_joined })
 }
 
 fn Author.add_change(edit self, verb: Verb, is_joined: Bool, back: u8) {
-  phrases = @slide().phrases
-  if phrases.is_empty() { return }
+  if @slides.is_empty() or @slide().phrases.is_empty() { return }
 
+  phrases = @slide().phrases
   target = phrases.size - 1 - Int(back) % phrases.size
-  @add_mark(is_joined, verb, target, "{verb.name}: {phrases[target].words[0]}")
+  inside = "{verb.name}: {phrases[target].words[0]}"
+  is_mistake = verb is :hide and is_joined and @unseen.any(at => @slide().is_under(at, target))
+  if is_mistake { @refused.push("{@source}[[+ {inside}]]") }
+  @add_mark(is_joined and not is_mistake, verb, target, inside)
 }

@@ -1,6 +1,7 @@
 // A slow, plain version of the rules in README.md and NOTES.md. It starts from what the author
 // meant, and shares no code with the program.
 import ./author { Author, Mark, Slide, Spot }
+import ./mistake { Mistake }
 
 type Look = hidden | dim | bright
 
@@ -23,6 +24,24 @@ pub fn perform(author: Author) -> Expected {
   }
 
   expected
+}
+
+// Returns the mistake for the first heading or phrase that can't fit on a slide.
+pub fn first_misfit(author: Author) -> Mistake? {
+  for slide in author.slides {
+    sheet = Sheet { slide, columns: author.columns, rows: author.rows }
+    if not sheet.fits([]) {
+      return Mistake { line: slide.spot.line, problem: :heading_too_big }
+    }
+
+    for mark in slide.marks {
+      if not sheet.fits(sheet.parents_of(mark.target) + [mark.target]) {
+        return Mistake { line: mark.spot.line, problem: :too_tall }
+      }
+    }
+  }
+
+  none
 }
 
 // Returns the words that are read at the start, and then after each cue.
@@ -107,6 +126,8 @@ fn Sheet.header(self, part: Int, part_count: Int) -> List<Text> {
     centered = title.map(row => " ".repeat((@columns - row.size) / 2) + row)
     return List.filled((@rows - title.size) / 2, "") + centered
   }
+
+  if title.is_empty() { return [] }
 
   label = if part_count == 1 { "" } else { " {part}/{part_count}" }
   title + ["─".repeat(@columns - label.size) + label]

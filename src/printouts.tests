@@ -46,3 +46,8 @@ pub fn read_copy(source: Str) -> List<List<Text>> {
 
   passages
 }
+
+// Returns the heading with the rule under it, if the screen has those.
+pub fn Shown.header(self) -> List<Text>? {
+  copy @rows[..=try @rows.find_where(row => row.contains("─"))]
+}

@@ -6,8 +6,10 @@ import ./printouts { read_copy, read_deck }
 import ./script
 import ./talk
 
-// These hold the heading and the tallest path of phrases, and little else.
+// These hold a long heading and the tallest path of phrases, and little else.
 type CrowdedRows = Int where 11 <= it <= 14
+type NarrowColumns = Int where 16 <= it <= 24
+type FewRows = Int where 4 <= it <= 10
 
 test "the rules hold however slides are divided" (moves: List<Move>, rows: CrowdedRows) {
   check_rules(write_talk(20, rows, moves))
@@ -27,6 +29,29 @@ test "divided slides match the model" (moves: List<Move>, rows: CrowdedRows) {
 
 test "slides of many parts match the model" (seed: u64, rows: CrowdedRows) {
   check_against_model(write_talk(20, rows, crowding_moves(seed)))
+}
+
+test "a talk is refused just when something can't fit" (
+  moves: List<Move>,
+  columns: NarrowColumns,
+  rows: FewRows,
+) {
+  author = write_talk(columns, rows, moves)
+  if model.first_misfit(author) is some(expected) {
+    expect talk.play(script.parse(author.source)) fails Mistake {
+      line: expected.line,
+      problem: expected.problem,
+    }
+  } else {
+    check_rules(author)
+    check_against_model(author)
+  }
+}
+
+test "a step can't hide what it reveals" (seed: u64) {
+  for source in write_talk(60, 16, crowding_moves(seed)).refused {
+    expect script.parse(source) fails Mistake { line: source.count("\n") + 1, problem: :never_seen }
+  }
 }
 
 // Compares every row of every screen, the place of every cue, and the line of every warning.
@@ -55,6 +80,7 @@ fn check_rules(author: Author) {
     expect phrase.is_joined or passages[cue][0] == phrase.words[0]
   }
 
+  beats = talk.play(script.parse(author.source)).beats
   for cue, screen in screens {
     expect not screen.rows.any(row => row.contains("secret"))
     for slide in author.slides {
@@ -62,15 +88,25 @@ fn check_rules(author: Author) {
         if not phrase.words.any(word => screen.places.has(word)) { continue }
         expect phrase.words.all(word => screen.places.has(word))
         if phrase.parent is some(parent) {
-          expect screen.places.has(slide.phrases[parent].words[0])
+          expect slide.phrases[parent].words.all(word => screen.places.has(word))
         }
       }
     }
 
-    // The first two rows name the slide and its part.
-    if cue > 0 and screens[cue - 1].rows[..2] == screen.rows[..2] {
-      expect screens[cue - 1].rows != screen.rows
-      for word, place in screens[cue - 1].places {
+    if cue == 0 { continue }
+
+    // A heading names its slide and its part. Without one, nothing that's printed does.
+    before = screens[cue - 1]
+    is_same_part = if screen.header() is some(header) {
+      before.header() == header
+    } else {
+      beats[cue - 1].slide == beats[cue].slide
+        and beats[cue - 1].screen.page == beats[cue].screen.page
+    }
+
+    if is_same_part {
+      expect before.rows != screen.rows
+      for word, place in before.places {
         if screen.places.get(word) is some(now) { expect now == place }
       }
     }
