@@ -14,12 +14,24 @@ pub table Title | word_count: Int {
 pub type Action =
   | heading(Title)
   | phrase(is_joined: Bool, dashes: Small, length: Small)
-  | change(verb: Verb, is_joined: Bool, back: u8)
+  | change(verb: Verb, is_joined: Bool, back: u8, opens_word: Bool)
 
 // What separates an action from the one before it.
 pub type Gap = prose | space | line_break | paragraph
 
-pub data Move { gap: Gap, action: Action }
+// Punctuation that touches a mark, outside its brackets.
+pub table Punctuation | opening: Str | closing: Str {
+  bare                | ""           | ""
+  period              | ""           | "."
+  ellipsis            | ""           | "..."
+  double_quotes       | "\""         | "\","
+  single_quotes       | "'"          | "'"
+  curly_quotes        | "(“"         | "”)"
+  square_brackets     | `\[`         | `\]`
+  question            | "¿"          | "?"
+}
+
+pub data Move { gap: Gap, action: Action, punctuation: Punctuation }
 
 // Every word of a generated phrase is unique, so it can be found in the output. `parent` is a
 // position on the same slide.
@@ -38,13 +50,15 @@ pub data Slide {
   marks: List<Mark> = [],
 }
 
-// `unseen` has the phrases that the latest step reveals. `refused` has the scripts that she'd have
-// had by hiding one of those in the same step, each of which ends with that mark.
+// `paragraph_start` is a position in `spoken`. `unseen` has the phrases that the latest step
+// reveals. `refused` has the scripts that she'd have had by hiding one of those in the same step,
+// each of which ends with that mark.
 pub data Author {
   columns: Int,
   rows: Int,
   source: Text,
   spoken: List<Text> = [],
+  paragraph_start: Int = 0,
   slides: List<Slide> = [],
   unseen: List<Int> = [],
   refused: List<Text> = [],
@@ -54,10 +68,12 @@ pub fn write_talk(columns: Int, rows: Int, moves: [Move]) -> Author {
   var author = Author { columns, rows, source: "[[size: {columns}x{rows}]]" }
   for move in moves {
     author.add_gap(move.gap)
+    around = move.punctuation
     match move.action {
       :heading(title) => author.add_heading(title)
-      :phrase(is_joined, dashes, length) => author.add_phrase(is_joined, dashes, length)
-      :change(verb, is_joined, back) => author.add_change(verb, is_joined, back)
+      :phrase(is_joined, dashes, length) => author.add_phrase(is_joined, dashes, length, around)
+      :change(verb, is_joined, back, opens_word) =>
+        author.add_change(verb, is_joined, back, around, opens_word)
     }
   }
 
@@ -74,12 +90,16 @@ pub fn crowding_moves(seed: u64) -> List<Move> {
     action: Action = match rng.below(30) {
       _ if moves.is_empty() => :heading(pick(edit rng, Title.all))
       0 => :heading(pick(edit rng, Title.all))
-      1..=14 => :change(pick(edit rng, Verb.all), is_joined, back)
+      1..=14 => :change(pick(edit rng, Verb.all), is_joined, back, rng.chance(0.3))
       15..=19 => :phrase(is_joined, rng.below(2), rng.below(4))
       else => :phrase(is_joined, 2 + rng.below(2), rng.below(4))
     }
 
-    moves.push(Move { gap: pick(edit rng, Gap.all), action })
+    moves.push(Move {
+      gap: pick(edit rng, Gap.all),
+      action,
+      punctuation: pick(edit rng, Punctuation.all),
+    })
   }
 
   moves
@@ -109,8 +129,11 @@ fn Author.add_gap(edit self, gap: Gap) {
       @spoken.push(word)
     }
     :space => @source.add(" ")
-    :line_break => @source.add("\n")
-    :paragraph => @source.add("\n\n")
+    :line_break if not @source.ends_with("\n") => @source.add("\n")
+    :line_break | :paragraph => {
+      @source.add("\n\n")
+      @paragraph_start = @spoken.size
+    }
   }
 }
 
@@ -120,6 +143,7 @@ fn Author.add_heading(edit self, title: Title) {
   @slides.push(Slide { spot: @here(), heading })
   @source.add("# {heading.join(" ")}\n")
   @spoken.extend(heading)
+  @paragraph_start = @spoken.size
   @unseen.clear()
 }
 
@@ -130,7 +154,13 @@ fn Author.add_mark(edit self, is_joined: Bool, verb: Verb, target: Int, inside: 
   if not is_joined { @unseen.clear() }
 }
 
-fn Author.add_phrase(edit self, is_joined: Bool, wanted_dashes: Int, length: Int) {
+fn Author.add_phrase(
+  edit self,
+  is_joined: Bool,
+  wanted_dashes: Int,
+  length: Int,
+  around: Punctuation,
+) {
   @open_talk()
   phrases = @slide().phrases
   dashes = min(wanted_dashes, (phrases.last()?.dashes else 0) + 1)
@@ -142,13 +172,24 @@ fn Author.add_phrase(edit self, is_joined: Bool, wanted_dashes: Int, length: Int
 
   number = @slides.sum(slide => slide.phrases.size)
   words = List.filled_by(length + 1, at => "w{number}x{at}")
+  @source.add(around.opening)
   @add_mark(is_joined, :show, phrases.size, "{"-".repeat(dashes)} {words.join(" ")}")
-  @spoken.extend(words)
+  @source.add(around.closing)
+  @say("{around.opening}{words.join(" ")}{around.closing}")
   @unseen.push(phrases.size)
   @slide().phrases.push(Phrase { words, dashes, parent, is_joined })
 }
 
-fn Author.add_change(edit self, verb: Verb, is_joined: Bool, back: u8) {
+// This mark has no words of its own, so its punctuation belongs to a new word after it if it
+// `opens_word`, and otherwise to the word before it, if the paragraph has one.
+fn Author.add_change(
+  edit self,
+  verb: Verb,
+  is_joined: Bool,
+  back: u8,
+  around: Punctuation,
+  opens_word: Bool,
+) {
   if @slides.is_empty() or @slide().phrases.is_empty() { return }
 
   phrases = @slide().phrases
@@ -156,5 +197,21 @@ fn Author.add_change(edit self, verb: Verb, is_joined: Bool, back: u8) {
   inside = "{verb.name}: {phrases[target].words[0]}"
   is_mistake = verb is :hide and is_joined and @unseen.any(at => @slide().is_under(at, target))
   if is_mistake { @refused.push("{@source}[[+ {inside}]]") }
+
+  if opens_word { @source.add(around.opening) }
   @add_mark(is_joined and not is_mistake, verb, target, inside)
+  if opens_word {
+    @source.add("secret{around.closing}")
+    @say("{around.opening}secret{around.closing}")
+  } else if @spoken.size > @paragraph_start {
+    @source.add(around.closing)
+    @spoken[@spoken.size - 1].add(around.closing.replace(`\`, ""))
+  } else {
+    @source.add(around.closing)
+    @say(around.closing)
+  }
+}
+
+fn Author.say(edit self, written: Str) {
+  for word in written.replace(`\`, "").words() { @spoken.push(word) }
 }

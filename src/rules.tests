@@ -76,8 +76,9 @@ fn check_rules(author: Author) {
   // A phrase comes up at the last cue before she says it, which is next to it unless it's joined.
   for phrase in author.slides.flat_map(slide => slide.phrases) {
     cue = screens.find_where(screen => screen.places.has(phrase.words[0])) else panic("never shown")
-    expect passages[cue].has(phrase.words[0])
-    expect phrase.is_joined or passages[cue][0] == phrase.words[0]
+    said = passages[cue].map(word => word.chars.filter(c => c.is_digit() or c is 'a'..='z'))
+    first = phrase.words[0].char_list()
+    expect said.has(first) and (phrase.is_joined or said[0] == first)
   }
 
   beats = talk.play(script.parse(author.source)).beats

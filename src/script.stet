@@ -80,20 +80,25 @@ fn Slide.next_mark_offset(self) -> Size {
 fn Draft.add_prose(edit self, text: Str) {
   edit slide = @slide
   (closing, rest) =
-    unicode.split_prefix_where(text, c => ".,;:!?…)”’»\"".chars.any(each => each == c))
+    unicode.split_prefix_where(text, c => ".,;:!?…)]”’»\"'".chars.any(each => each == c))
   follows_mark = slide.marks.last()?.offset == slide.speech.size
-  if not follows_mark or closing.is_empty() or not rest.starts_with(" ") {
+  ends_word = not closing.is_empty() and rest.get(0) is some(' ' | '\t')
+  if follows_mark and ends_word and last_word_end(slide.speech) is some(word_end) {
+    slide.speech.truncate(word_end)
+    slide.speech.add(closing)
+    for edit mark in reverse slide.marks {
+      if mark.offset < word_end { break }
+      mark.offset = slide.speech.size
+    }
+
+    slide.speech.add(rest)
+  } else {
     slide.speech.add(text)
-    return
   }
+}
 
-  word_end = unicode.split_suffix_where(slide.speech, c => c is ' ' | '\t').0.size
-  slide.speech.truncate(word_end)
-  slide.speech.add(closing)
-  for edit mark in reverse slide.marks {
-    if mark.offset < word_end { break }
-    mark.offset = slide.speech.size
-  }
-
-  slide.speech.add(rest)
+// Returns none at the start of a paragraph.
+fn last_word_end(speech: Str) -> Size? {
+  (words, _) = unicode.split_suffix_where(speech, c => c is ' ' | '\t')
+  if words.is_empty() or words.ends_with("\n") { none } else { words.size }
 }

@@ -47,6 +47,16 @@ test "punctuation stays with its word" {
   expect marked_speech("[[a]] and [[dim: a]].NET") == "|a and |.NET"
 }
 
+test "every kind of closing quote or bracket goes back to its word" {
+  expect marked_speech("[[a]] is 'done [[dim: a]]' now") == "|a is 'done'| now"
+  expect marked_speech(`[[a]] is [done [[dim: a]]\] now`) == "|a is [done]| now"
+  expect marked_speech("[[a]] is done [[dim: a]].\tNext") == "|a is done.|\tNext"
+}
+
+test "punctuation that begins a paragraph stays after its mark" {
+  expect marked_speech("[[a]]\n\n[[dim: a]]... and then") == "|a \n|... and then"
+}
+
 test "a script may begin by setting the size" {
   script = parse("\n[[size: 40x10]]\n\n# A")
   expect script.size == SlideSize { columns: 40, rows: 10 } and script.slides.size == 1
