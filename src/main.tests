@@ -1,6 +1,9 @@
 // These tests run the real main on a simulated machine.
 import extra/tui
 import server/scenarios { CommandResult, HostProcess, becomes_true, run_command, start_command }
+import ./author { crowding_moves, write_talk }
+import ./model
+import ./printouts { passages_in, screens_in }
 
 const bread = """
   [[size: 16x6]]
@@ -63,12 +66,14 @@ test "read prints the reading copy" with scenarios {
   })
 }
 
+fn terminal_of(process: HostProcess) -> tui.Frame {
+  var pane = tui.Pane.new(80, 24, 0)
+  _ = pane.push(process.terminal_output().bytes)
+  pane.frame(0)
+}
+
 fn shows(process: HostProcess, text: Str) -> Bool {
-  becomes_true(1s, () => {
-    var pane = tui.Pane.new(80, 24, 0)
-    _ = pane.push(process.terminal_output().bytes)
-    pane.frame(0).text().contains(text)
-  })
+  becomes_true(1s, () => terminal_of(process).text().contains(text))
 }
 
 test "present advances at a key, and ends at q or Ctrl-C" with scenarios {
@@ -80,6 +85,28 @@ test "present advances at a key, and ends at q or Ctrl-C" with scenarios {
     expect shows(process, "• flour")
     process.type_text(key)
     expect process.wait_for_exit(1s) == exit_code
+  })
+}
+
+test "one press for each cue that read prints brings up each screen that deck prints" (seed: u64)
+    with scenarios {
+  author = write_talk(20, 12, crowding_moves(seed).first_items(20))
+  warning = "warning: this step changes nothing on the screen, so it has no cue"
+  warnings = model.perform(author).warned_lines.map(line => "talk:{line}: {warning}\n").join("")
+  scenarios.run(main, autostart: false, files: [("talk", author.source)], () => {
+    (printed_deck, printed_copy) = (run_command("deck talk"), run_command("read talk"))
+    expect printed_deck.stderr == warnings and printed_copy.stderr == warnings
+    screens = screens_in(printed_deck.stdout, 20, 12)
+    expect passages_in(printed_copy.stdout).size == screens.size
+
+    process = start_command("present talk", has_terminal: true)
+    for screen in screens {
+      expect becomes_true(1s, () => terminal_of(process).runs() == screen.on_terminal(20, (80, 24)))
+      process.type_text(" ")
+    }
+
+    process.type_text("q")
+    expect process.wait_for_exit(1s) == 0
   })
 }
 

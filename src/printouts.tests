@@ -1,5 +1,7 @@
-// Reads the printed slides and the printed reading copy, as a speaker would.
+// Reads the printed slides and the printed reading copy, as a speaker would, and says what a
+// terminal has to show to agree with them.
 import unicode
+import extra/tui
 import ./deck
 import ./reading_copy
 import ./script
@@ -9,8 +11,12 @@ import ./talk
 pub data Shown { label: Text, rows: List<Text> = [], places: Map<Text, (Int, Int)> = Map() }
 
 pub fn read_deck(source: Str, columns: Int, rows: Int) -> List<Shown> {
+  screens_in(deck.format(talk.play(script.parse(source))), columns, rows)
+}
+
+pub fn screens_in(printed: Str, columns: Int, rows: Int) -> List<Shown> {
   var screens = List<Shown>()
-  for box in deck.format(talk.play(script.parse(source))).split_text("\n\n") {
+  for box in printed.split_text("\n\n") {
     lines = box.lines()
     expect lines.size == rows + 2 and lines.all(line => unicode.display_width(line) == columns + 6)
     var screen = Shown { label: lines[0].trim_prefix("┌─ ").cut_text(" ─").0 }
@@ -28,10 +34,14 @@ pub fn read_deck(source: Str, columns: Int, rows: Int) -> List<Shown> {
   screens
 }
 
-// Returns the words that are read at the start, and then after each cue.
 pub fn read_copy(source: Str) -> List<List<Text>> {
+  passages_in(reading_copy.format(talk.play(script.parse(source))))
+}
+
+// Returns the words that are read at the start, and then after each cue.
+pub fn passages_in(printed: Str) -> List<List<Text>> {
   var passages: List<List<Text>> = [[]]
-  for line in reading_copy.format(talk.play(script.parse(source))).lines() {
+  for line in printed.lines() {
     words = line.words().map(word => "{word}")
     has_cue = line.starts_with("▶")
     if has_cue {
@@ -51,3 +61,26 @@ pub fn read_copy(source: Str) -> List<List<Text>> {
 pub fn Shown.header(self) -> List<Text>? {
   copy @rows[..=try @rows.find_where(row => row.contains("─"))]
 }
+
+// Returns what a terminal of this size shows for the screen: the slide in the middle, with its
+// heading bold and its `~` rows dim, and its label in the corner if there's a row to spare.
+pub fn Shown.on_terminal(self, slide_columns: Int, size: (Int, Int)) -> List<List<tui.Run>> {
+  (columns, rows) = size
+  heading_rows = @rows.find_where(row => row.contains("─"))
+    else if @is_title() { @rows.size } else { 0 }
+  var frame = tui.Frame.new(size)
+  for at, row in @rows {
+    if row.is_empty() { continue }
+    style = tui.Style { bold: at < heading_rows, dim: row.starts_with("~") }
+    frame.put((columns - slide_columns) / 2, (rows - @rows.size) / 2 + at, row[2..], style)
+  }
+
+  if rows > @rows.size {
+    frame.put(columns - 1 - @label.char_count(), rows - 1, @label, tui.Style { dim: true })
+  }
+
+  frame.runs()
+}
+
+// Every word of a generated heading begins with H.
+fn Shown.is_title(self) -> Bool { @rows.any(row => row.trim().starts_with("H")) }

@@ -1,5 +1,6 @@
 // Checks the rules in NOTES.md on generated talks, by reading both printouts.
 import ./author { Author, Move, crowding_moves, write_talk }
+import ./jumbles { Scrap, Setting, jumble }
 import ./mistake { Mistake }
 import ./model
 import ./printouts { read_copy, read_deck }
@@ -114,45 +115,8 @@ fn check_rules(author: Author) {
   }
 }
 
-type Scrap = Int where 0 <= it < scraps.size
-
-const scraps: List<Text> = [
-  "[[",
-  "]]",
-  "[[a]]",
-  "[[- a]]",
-  "[[-- 水]]",
-  "[[+ ",
-  "[[- ",
-  "[[dim: a]]",
-  "[[+ hide: a]]",
-  "[[show: a]]",
-  "\n",
-  "\n\n",
-  "\n# ",
-  " ",
-  "\t",
-  "a",
-  "\\",
-  "\"",
-  "(",
-  ".",
-  "…",
-  "▶ 1",
-  "水",
-  "👩‍👩‍👧",
-  "\u{301}",
-  "\u{ad}",
-  "\u{a0}",
-  "\u{3000}",
-  "\u{200f}",
-  "https://example.org/a/long/path",
-]
-
 test "any jumble is refused with a line, or fits its slides and has its cues" (picks: List<Scrap>) {
-  jumble = picks.map(pick => scraps[pick]).join("")
-  before = each("", "# ", "[[- a ")
-  source = "[[size: 16x6]]\n{before}{jumble}{if before.starts_with("[") { "]]" } else { "" }}"
+  source = jumble(picks, each(Setting.all))
   screens = read_deck(source, 16, 6) catch Mistake(found) {
     expect 1 <= found.line <= source.count("\n") + 1
     return
