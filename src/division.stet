@@ -1,6 +1,6 @@
 // Divides a crowded slide into parts, between its phrases.
 import ./mistake { Mistake }
-import ./outline { Outline }
+import ./outline { Outline, is_in_order }
 
 // Each part lists its phrases from top to bottom. A parent may be repeated in several parts, so
 // `homes` says which part each phrase first appears in.
@@ -18,6 +18,11 @@ pub fn divide(outline: Outline, heights: [Size], room: Size) -> Division {
   // A nested point's parent is in every part that the point is in.
   claim if succeeds {
     every part in result.parts { outline.has_parents(part) }
+  }
+
+  // A part has its phrases in the order that they were written.
+  claim if succeeds {
+    every part in result.parts { is_in_order(part) }
   }
 
   // No phrase is left out.
@@ -38,6 +43,7 @@ pub fn divide(outline: Outline, heights: [Size], room: Size) -> Division {
       if outline.encloses(outer, at - 1) { part.has(outer) }
     }
 
+    invariant is_in_order(part) and every each in part { each < at }
     invariant used == part.sum(each => heights[each]) and used <= room
 
     if used + max(wanted[at], heights[at]) <= room {

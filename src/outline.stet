@@ -53,9 +53,17 @@ pub spec fn Outline.has_parents(self, group: [Size]) -> Bool {
   }
 }
 
+// Whether each phrase in `group` was written after the one before it, so that none is there twice.
+pub spec fn is_in_order(group: [Size]) -> Bool {
+  every later in 0..group.size {
+    every earlier in 0..later { group[earlier] < group[later] }
+  }
+}
+
 // Returns a phrase's ancestors, from the top level down, and then the phrase itself.
 pub fn Outline.path_to(self, at: Size) -> List<Size> {
   claim result.has(at) and @has_parents(result)
+  claim is_in_order(result) and every each in result { each <= at }
   claim every outer in 0..at {
     if @encloses(outer, at) { result.has(outer) }
   }
