@@ -50,14 +50,14 @@ pub spec fn is_decoration(text: [u8]) -> Bool {
   every byte in text { byte is ' ' | '/' | '0'..='9' or "─".bytes.has(byte) }
 }
 
-// Whether the page has the whole heading, whole phrases, and no other words.
-pub spec fn Page.is_made_of(self, heading: [u8], outline: Outline) -> Bool {
-  ink_for(:heading, @rows) == ink(heading) and every row in @rows {
+// Whether the rows have the whole heading, whole phrases, and no other words.
+pub spec fn is_made_of(rows: [Row], heading: [u8], outline: Outline) -> Bool {
+  ink_for(:heading, rows) == ink(heading) and every row in rows {
     match row.role {
       :heading => true
       :spacing => is_decoration(row.text)
       :phrase(at) =>
-        at < outline.phrases.size and ink_for(row.role, @rows) == ink_of_phrase(outline.phrases[at])
+        at < outline.phrases.size and ink_for(row.role, rows) == ink_of_phrase(outline.phrases[at])
     }
   }
 }
@@ -76,7 +76,7 @@ pub fn lay_out(line: Int, heading: Str, outline: Outline, size: SlideSize) -> La
   }
 
   claim if succeeds {
-    every page in result.pages { page.is_made_of(heading, outline) }
+    every page in result.pages { is_made_of(page.rows, heading, outline) }
   }
 
   title = wrap(heading, size.columns)
@@ -97,7 +97,7 @@ pub fn lay_out(line: Int, heading: Str, outline: Outline, size: SlideSize) -> La
   for index, part in divided.parts {
     invariant every page in pages { page.has_parents(outline) and page.rows.size <= size.rows }
 
-    invariant every page in pages { page.is_made_of(heading, outline) }
+    invariant every page in pages { is_made_of(page.rows, heading, outline) }
 
     pages.push(page_of(header(title, size.columns, index + 1, divided.parts.size), blocks, part))
   }

@@ -1,5 +1,5 @@
 // Plays a script through, to find each screen and what's said while it's up.
-import ./layout { Layout, Page, Role }
+import ./layout { Layout, Page, Role, Row, ink_for, is_made_of }
 import ./outline { Outline }
 import ./script { Mark, Script, Slide }
 import ./stage { Stage }
@@ -32,6 +32,8 @@ spec fn Screen.shows_parents(self, outline: Outline) -> Bool {
   }
 }
 
+spec fn Screen.rows(self) -> [Row] { @lines.map(line => Row { text: line.text, role: line.role }) }
+
 // Whether every line is still in its row, word for word, unless its phrase has vanished altogether.
 spec fn keeps_places(before: Screen, after: Screen) -> Bool {
   before.lines.size == after.lines.size and every row, line in before.lines {
@@ -62,6 +64,15 @@ pub fn play(script: Script) -> Talk {
     }
   }
 
+  // A screen has its slide's heading, some of its phrases, and no other words. Each phrase that's
+  // there at all, such as a parent, is there whole.
+  claim if succeeds {
+    every beat in result.beats {
+      slide = script.slides[beat.slide]
+      is_made_of(beat.screen.rows(), slide.heading, slide.outline)
+    }
+  }
+
   // An advance that stays on a page changes something, and moves nothing.
   claim if succeeds { advances_in_place(result.beats) }
 
@@ -76,6 +87,10 @@ pub fn play(script: Script) -> Talk {
 
     placed = layout.lay_out(slide.line, slide.heading, slide.outline, script.size)
     steps = steps_of(slide, placed)
+    prove every step in steps { is_made_of(step.screen.rows(), slide.heading, slide.outline) } by {
+      drawing_keeps_words(step.screen, placed.pages, slide)
+    }
+
     for at, step in steps {
       invariant advances_in_place(beats) and every beat in beats { beat.slide <= index }
       invariant if at == 0 {
@@ -142,6 +157,28 @@ spec fn Screen.is_drawn_from(self, pages: [Page]) -> Bool {
           and row.role is :phrase(phrase)
           and not @shows(phrase))
     }
+}
+
+proof fn drawing_keeps_words(screen: Screen, pages: [Page], slide: Slide) {
+  require screen.is_drawn_from(pages)
+  require is_made_of(pages[screen.page].rows, slide.heading, slide.outline)
+  claim is_made_of(screen.rows(), slide.heading, slide.outline)
+
+  (drawn, full) = (screen.rows(), pages[screen.page].rows)
+  same_rows_have_same_ink(:heading, drawn, full)
+  prove every row in drawn {
+    if row.role is :phrase(_) { ink_for(row.role, drawn) == ink_for(row.role, full) }
+  } by {
+    same_rows_have_same_ink(row.role, drawn, full)
+  }
+}
+
+proof fn same_rows_have_same_ink(role: Role, a: [Row], b: [Row]) {
+  require a.size == b.size and every at in 0..a.size {
+    if a[at].role == role or b[at].role == role { a[at] == b[at] }
+  }
+
+  claim ink_for(role, a) == ink_for(role, b)
 }
 
 // A hidden phrase leaves its rows blank, so that nothing moves when it comes or goes.
