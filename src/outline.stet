@@ -22,6 +22,16 @@ pub fn Outline.new() -> Outline { Outline {} }
 
 // Returns the new phrase's position.
 pub fn Outline.add(edit self, line: Int, dashes: Size, text: Str) -> Size {
+  claim if succeeds {
+    result == old @phrases.size
+      and @phrases.size == result + 1
+      and @phrases[..result] == old @phrases
+      and @phrases[result].text == text
+      and @phrases[result].dashes == dashes
+  }
+
+  claim if fails { @phrases == old @phrases }
+
   var parent: Size? = none
   if dashes >= 2 {
     var above = Size.of(@phrases.size - 1) else fail Mistake { line, problem: :no_parent }
@@ -44,6 +54,11 @@ pub spec fn Outline.encloses(self, outer: Int, inner: Int) -> Bool {
   0 <= outer <= inner < @phrases.size
     and @phrases[outer].dashes >= 1
     and every between in outer + 1..inner + 1 { @phrases[between].dashes > @phrases[outer].dashes }
+}
+
+// A phrase's family is itself and all that's nested under it.
+pub spec fn Outline.is_in_family(self, member: Int, head: Int) -> Bool {
+  member == head or @encloses(head, member)
 }
 
 // Whether the parent of every nested point in `group` is in it too.
@@ -73,14 +88,22 @@ pub fn Outline.path_to(self, at: Size) -> List<Size> {
   path
 }
 
-// A phrase's family is itself and all that's nested under it. Returns the position after those.
+// Returns the position after a phrase's family.
 pub fn Outline.family_end(self, at: Size) -> Size {
+  require at < @phrases.size
+  claim at < result <= @phrases.size
+  claim every each in 0..@phrases.size { @is_in_family(each, at) == (at <= each < result) }
   claim every later in result..@phrases.size {
     if @phrases[later].parent is some(parent) { not (at <= parent < result) }
   }
 
   var end: Size = at + 1
-  while end < @phrases.size and @phrases[end].parent is some(parent) and parent >= at { end += 1 }
+  while end < @phrases.size and @phrases[end].parent is some(parent) and parent >= at {
+    invariant end == at + 1 or @encloses(at, end - 1)
+
+    end += 1
+  }
+
   end
 }
 

@@ -19,6 +19,18 @@ pub fn Stage.new(take outline: Outline) -> Stage {
 // Applies the verb to the phrases in first..end, which is one phrase and what's under it so far.
 pub fn Stage.apply(edit self, verb: Verb, first: Size, end: Size) {
   claim @outline == old @outline
+  claim every at in 0..@looks.size {
+    (before, after) = ((old @looks)[at], @looks[at])
+    match verb {
+      :show if first <= at < end => after is :bright
+      :show => after == before
+        or (before is :hidden
+          and after is :bright
+          and any named in first..end { @outline.encloses(at, named) })
+      :dim => after == if first <= at < end and before is :bright { :dim } else { before }
+      :hide => after == if @outline.is_in_family(at, first) { :hidden } else { before }
+    }
+  }
 
   match verb {
     :show => for at in first..end { @brighten(at) }
@@ -32,6 +44,11 @@ pub fn Stage.apply(edit self, verb: Verb, first: Size, end: Size) {
 // A hidden parent comes back with its point, and a dim one stays dim.
 fn Stage.brighten(edit self, at: Size) {
   claim @looks[at] is :bright and @outline == old @outline
+  claim every other in 0..@looks.size {
+    if other != at and @looks[other] != (old @looks)[other] {
+      (old @looks)[other] is :hidden and @looks[other] is :bright and @outline.encloses(other, at)
+    }
+  }
 
   if @outline.phrases[at].parent is some(parent) and @looks[parent] is :hidden { @brighten(parent) }
   @looks[at] = :bright
