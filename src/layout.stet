@@ -33,6 +33,13 @@ pub spec fn Page.has_parents(self, outline: Outline) -> Bool {
   }
 }
 
+// Whether every phrase is on the page that `homes` gives for it.
+pub spec fn Layout.has_homes(self, outline: Outline) -> Bool {
+  @homes.size == outline.phrases.size and every at, home in @homes {
+    home < @pages.size and any row in @pages[home].rows { row.role == :phrase(at) }
+  }
+}
+
 // What the rows with this role say, from top to bottom.
 pub spec fn ink_for(role: Role, rows: [Row]) -> [u8] {
   rows.flat_map(row => if row.role == role { ink(row.text) } else { [] })
@@ -65,11 +72,7 @@ pub spec fn is_made_of(rows: [Row], heading: [u8], outline: Outline) -> Bool {
 // `line` is the heading's line in the script.
 pub fn lay_out(line: Int, heading: Str, outline: Outline, size: SlideSize) -> Layout {
   // Every phrase is on a page.
-  claim if succeeds {
-    result.homes.size == outline.phrases.size and every at, home in result.homes {
-      home < result.pages.size and any row in result.pages[home].rows { row.role == :phrase(at) }
-    }
-  }
+  claim if succeeds { result.has_homes(outline) }
 
   claim if succeeds {
     every page in result.pages { page.has_parents(outline) and page.rows.size <= size.rows }

@@ -109,6 +109,8 @@ pub fn Outline.family_end(self, at: Size) -> Size {
 
 // Finds the latest phrase that's exactly `words`, or else the only one that contains them.
 pub fn Outline.find(self, line: Int, words: Str) -> Size {
+  claim if succeeds { result < @phrases.size }
+
   if @phrases.find_last_where(phrase => unicode.equals_no_case(phrase.text, words)) is some(at) {
     return at
   }

@@ -6,7 +6,8 @@ import ./tokens { Instruction, SlideSize, Verb }
 
 // The size decides where slides are divided, and so where the cues are. It's in the script, and not
 // on the command line, so that the slides and the reading copy can't be made with different ones.
-pub data Script { size: SlideSize, slides: List<Slide> }
+pub type Script { pub readonly size: SlideSize, pub readonly slides: List<Slide> }
+  claim every slide in @slides { slide.reveals_every_phrase() }
 
 pub data Slide {
   line: Int,
@@ -21,6 +22,40 @@ pub data Mark { line: Int, offset: Size, is_joined: Bool, verb: Verb, first: Siz
 
 // `step_start` is the number of phrases that the slide had before its latest step.
 type Draft { slide: Slide, step_start: Size = 0 }
+  claim @step_start <= @slide.outline.phrases.size
+  claim every mark in @slide.marks { mark.first < @slide.outline.phrases.size }
+  claim every phrase in 0..@slide.outline.phrases.size {
+    any at in 0..@slide.marks.size {
+      @slide.reveals(at, phrase)
+        and (phrase >= @step_start or not @slide.is_one_step(at, @slide.marks.size - 1))
+    }
+  }
+
+// Whether the marks from `first` to `last` are joined together.
+pub spec fn Slide.is_one_step(self, first: Int, last: Int) -> Bool {
+  every at, mark in @marks {
+    if first < at <= last { mark.is_joined }
+  }
+}
+
+// Whether the mark at `at` shows the phrase, and no mark that's joined to it hides it again.
+pub spec fn Slide.reveals(self, at: Int, phrase: Int) -> Bool {
+  0 <= at < @marks.size
+    and @marks[at].verb is :show
+    and @marks[at].first == phrase
+    and phrase < @marks[at].end
+    and every later in at + 1..@marks.size {
+      if @marks[later].verb is :hide and @is_one_step(at, later) {
+        not @outline.is_in_family(phrase, @marks[later].first)
+      }
+    }
+}
+
+pub spec fn Slide.reveals_every_phrase(self) -> Bool {
+  every phrase in 0..@outline.phrases.size {
+    any at in 0..@marks.size { @reveals(at, phrase) }
+  }
+}
 
 pub fn parse(source: [u8]) -> Script {
   var drafts = List<Draft>(), size: SlideSize? = none
@@ -50,7 +85,7 @@ fn latest(edit drafts: List<Draft>) -> edit Draft {
 
 fn Draft.add_mark(edit self, line: Int, is_joined: Bool, instruction: Instruction) {
   edit slide = @slide
-  if not is_joined { @step_start = slide.outline.phrases.size }
+  step_start = if is_joined { @step_start } else { slide.outline.phrases.size }
   offset = slide.next_mark_offset()
   match instruction {
     :phrase(dashes, text) => {
@@ -61,10 +96,12 @@ fn Draft.add_mark(edit self, line: Int, is_joined: Bool, instruction: Instructio
     :change(verb, words) => {
       first = slide.outline.find(line, words)
       end = slide.outline.family_end(first)
-      if verb is :hide and end > @step_start { fail Mistake { line, problem: :never_seen } }
+      if verb is :hide and end > step_start { fail Mistake { line, problem: :never_seen } }
       slide.marks.push(Mark { line, offset, is_joined, verb, first, end })
     }
   }
+
+  @step_start = step_start
 }
 
 // A mark goes before any quote or bracket that opens in front of it, so that its cue doesn't

@@ -55,6 +55,13 @@ spec fn advances_in_place(beats: [Beat]) -> Bool {
   }
 }
 
+// `index` is the slide's position in the script.
+spec fn presents(beats: [Beat], index: Int, slide: Slide) -> Bool {
+  (any beat in beats { beat.slide == index }) and every phrase in 0..slide.outline.phrases.size {
+    any beat in beats { beat.slide == index and beat.screen.shows(phrase) }
+  }
+}
+
 pub fn play(script: Script) -> Talk {
   // A nested point is never on the screen without its parent.
   claim if succeeds {
@@ -73,6 +80,11 @@ pub fn play(script: Script) -> Talk {
     }
   }
 
+  // Every slide comes up, and so does every phrase on it.
+  claim if succeeds {
+    every index, slide in script.slides { presents(result.beats, index, slide) }
+  }
+
   // An advance that stays on a page changes something, and moves nothing.
   claim if succeeds { advances_in_place(result.beats) }
 
@@ -84,6 +96,7 @@ pub fn play(script: Script) -> Talk {
   var beats = List<Beat>(), idle_lines = List<Int>()
   for index, slide in script.slides {
     invariant advances_in_place(beats) and every beat in beats { beat.slide < index }
+    invariant every done in 0..index { presents(beats, done, script.slides[done]) }
 
     placed = layout.lay_out(slide.line, slide.heading, slide.outline, script.size)
     steps = steps_of(slide, placed)
@@ -93,10 +106,17 @@ pub fn play(script: Script) -> Talk {
 
     for at, step in steps {
       invariant advances_in_place(beats) and every beat in beats { beat.slide <= index }
+      invariant every done in 0..index { presents(beats, done, script.slides[done]) }
+      invariant every done in 0..at {
+        any beat in beats { beat.slide == index and beat.screen == steps[done].screen }
+      }
+
       invariant if at == 0 {
         every beat in beats { beat.slide < index }
       } else {
-        beats.size > 0 and beats[beats.size - 1].screen == steps[at - 1].screen
+        beats.size > 0
+          and beats[beats.size - 1].slide == index
+          and beats[beats.size - 1].screen == steps[at - 1].screen
       }
 
       speech = slide.speech[step.offset..steps.get(at + 1)?.offset else slide.speech.size]
@@ -118,13 +138,29 @@ pub fn play(script: Script) -> Talk {
 // revealed a phrase on another page, which would then never be seen.
 fn steps_of(slide: Slide, placed: Layout) -> List<Step> {
   proved require every page in placed.pages { page.has_parents(slide.outline) }
+  proved require placed.has_homes(slide.outline) and slide.reveals_every_phrase()
   claim every step in result {
     step.screen.shows_parents(slide.outline) and step.screen.is_drawn_from(placed.pages)
   }
 
+  claim result.size > 0 and every phrase in 0..slide.outline.phrases.size {
+    any step in result { step.screen.shows(phrase) }
+  }
+
   var steps = List<Step>(), stage = Stage(slide.outline)
   var line = slide.line, offset: Size = 0, page: Size = 0, has_revealed = false
-  for mark in slide.marks {
+  for at, mark in slide.marks {
+    // A phrase that has been revealed was on an earlier step's screen, or will be on this one's.
+    invariant every earlier in 0..at {
+      phrase = slide.marks[earlier].first
+      if slide.reveals(earlier, phrase) {
+        (any step in steps { step.screen.shows(phrase) })
+          or (has_revealed
+            and slide.is_one_step(earlier, at - 1)
+            and is_on_view(phrase, placed.pages, page, stage))
+      }
+    }
+
     next_page = page_for(mark, page, placed)
     if not mark.is_joined or (has_revealed and next_page != page) {
       steps.push(Step { line, offset, screen: draw(placed.pages, page, stage) })
@@ -181,10 +217,20 @@ proof fn same_rows_have_same_ink(role: Role, a: [Row], b: [Row]) {
   claim ink_for(role, a) == ink_for(role, b)
 }
 
+spec fn is_on_view(phrase: Size, pages: [Page], page: Size, stage: Stage) -> Bool {
+  page < pages.size
+    and (any row in pages[page].rows { row.role == :phrase(phrase) })
+    and phrase < stage.looks.size
+    and stage.looks[phrase] is not :hidden
+}
+
 // A hidden phrase leaves its rows blank, so that nothing moves when it comes or goes.
 fn draw(pages: [Page], page: Size, stage: Stage) -> Screen {
   proved require every each in pages { each.has_parents(stage.outline) }
   claim result.shows_parents(stage.outline) and result.is_drawn_from(pages)
+  claim every phrase in 0..stage.looks.size {
+    result.shows(phrase) == is_on_view(phrase, pages, page, stage)
+  }
 
   lines = pages[page].rows.map(row => match row.role {
     :phrase(at) if stage.looks[at] is :hidden => Line { text: "", role: :spacing }
