@@ -2,7 +2,7 @@
 import unicode
 import ./mistake { Mistake }
 import ./outline { Outline }
-import ./tokens { Instruction, SlideSize, Verb }
+import ./tokens { Instruction, SlideSize, Token, Verb }
 
 // The size decides where slides are divided, and so where the cues are. It's in the script, and not
 // on the command line, so that the slides and the reading copy can't be made with different ones.
@@ -57,9 +57,34 @@ pub spec fn Slide.reveals_every_phrase(self) -> Bool {
   }
 }
 
-pub fn parse(source: [u8]) -> Script {
+// The texts that a slide can put on the screen, in order.
+spec fn Slide.texts(self) -> [Text] {
+  (if @heading == "" { [] } else { [@heading] }) + @outline.phrases.map(phrase => phrase.text)
+}
+
+// The text that a token marks for the screen, if any.
+spec fn marked_text(token: Token) -> [Text] {
+  match token.content {
+    :heading(text) if text != "" => [text]
+    :mark(_, :phrase(_, text)) => [text]
+    else => []
+  }
+}
+
+pub fn parse(source: [u8]) -> Script { assemble(tokens.split(source)) }
+
+fn assemble(all_tokens: [Token]) -> Script {
+  // The slides have the headings and phrases that were marked, and none of the prose.
+  claim if succeeds {
+    result.slides.flat_map(slide => slide.texts())
+      == all_tokens.flat_map(token => marked_text(token))
+  }
+
   var drafts = List<Draft>(), size: SlideSize? = none
-  for token in tokens.split(source) {
+  for at, token in all_tokens {
+    invariant drafts.flat_map(draft => draft.slide.texts())
+      == all_tokens[..at].flat_map(each => marked_text(each))
+
     match token.content {
       :size(chosen) if drafts.is_empty() and size is none => size = chosen
       :size(_) => fail Mistake { line: token.line, problem: :late_size }
@@ -74,7 +99,9 @@ pub fn parse(source: [u8]) -> Script {
   }
 
   if drafts.is_empty() { fail Mistake { line: 1, problem: :empty_script } }
-  Script { size: size else SlideSize {}, slides: drafts.map(draft => draft.slide) }
+  slides = drafts.map(draft => draft.slide)
+  proof flat_map_same(slides, slide => slide.texts(), drafts, draft => draft.slide.texts())
+  Script { size: size else SlideSize {}, slides }
 }
 
 // Whatever comes before the first heading goes on a slide without one.
@@ -84,6 +111,11 @@ fn latest(edit drafts: List<Draft>) -> edit Draft {
 }
 
 fn Draft.add_mark(edit self, line: Int, is_joined: Bool, instruction: Instruction) {
+  claim if succeeds {
+    @slide.texts()
+      == (old @slide).texts() + if instruction is :phrase(_, text) { [text] } else { [] }
+  }
+
   edit slide = @slide
   step_start = if is_joined { @step_start } else { slide.outline.phrases.size }
   offset = slide.next_mark_offset()
@@ -115,6 +147,8 @@ fn Slide.next_mark_offset(self) -> Size {
 // Punctuation that follows a mark with no words, as in `done [[dim: it]].`, goes back to the word
 // that it ends.
 fn Draft.add_prose(edit self, text: Str) {
+  claim @slide.texts() == (old @slide).texts()
+
   edit slide = @slide
   (closing, rest) =
     unicode.split_prefix_where(text, c => ".,;:!?…)]”’»\"'".chars.any(each => each == c))
