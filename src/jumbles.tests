@@ -42,7 +42,9 @@ pub table Setting | before: Str | after: Str {
   phrase          | "[[- a "    | "]]"
 }
 
+pub fn text_of(picks: [Scrap]) -> Text { picks.map(pick => scraps[pick]).join("") }
+
 // The script's slides are 16x6.
 pub fn jumble(picks: [Scrap], setting: Setting) -> Text {
-  "[[size: 16x6]]\n{setting.before}{picks.map(pick => scraps[pick]).join("")}{setting.after}"
+  "[[size: 16x6]]\n{setting.before}{text_of(picks)}{setting.after}"
 }

@@ -1,6 +1,6 @@
 // Checks the rules in NOTES.md on generated talks, by reading both printouts.
 import ./author { Author, Move, crowding_moves, write_talk }
-import ./jumbles { Scrap, Setting, jumble }
+import ./jumbles { Scrap, Setting, jumble, text_of }
 import ./mistake { Mistake }
 import ./model
 import ./printouts { read_copy, read_deck }
@@ -123,4 +123,36 @@ test "any jumble is refused with a line, or fits its slides and has its cues" (p
   }
 
   expect read_copy(source).size == screens.size
+}
+
+// Writes text on one line, so that none of it is markup.
+fn escaped(text: Str) -> Text {
+  var plain = text.replace("\n", " ")
+  for sign in [`\`, "[", "]", "#", "+", "-", ":"] { plain = plain.replace(sign, `\` + sign) }
+  plain
+}
+
+// Two of these fit on a slide of 40x60, and none is blank.
+fn sample(picks: [Scrap]) -> Text { "<{text_of(picks.first_items(20))}>" }
+
+fn without_spaces(text: Str) -> Text { text.words().list().join("") }
+
+// The proofs begin after a script is split into tokens, so this tries that on awkward text.
+test "whatever the text, all of it is read, and only what's marked is shown" (
+  heading: List<Scrap>,
+  before: List<Scrap>,
+  phrase: List<Scrap>,
+  after: List<Scrap>,
+) {
+  (title, opening) = (sample(heading), sample(before))
+  (marked, closing) = (sample(phrase), sample(after))
+  source =
+    "[[size: 40x60]]\n# {escaped(title)}\n{escaped(opening)}[[{escaped(marked)}]]{escaped(closing)}"
+
+  shown = read_deck(source, 40, 60).map(screen => without_spaces(screen.rows.join("")))
+  header = without_spaces(title) + "─".repeat(40)
+  expect shown == [header, header + without_spaces(marked)]
+
+  said = read_copy(source).map(words => words.join(""))
+  expect said == [without_spaces(title + opening), without_spaces(marked + closing)]
 }
