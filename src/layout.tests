@@ -51,3 +51,18 @@ test "what can't fit is refused" {
   stairs = List.filled_by(8, at => "[[{"-".repeat(at + 1)} a]]").join("\n")
   expect pages_of("[[size: 16x40]] {stairs}") fails Mistake { line: 8, problem: :too_deep }
 }
+
+test "a heading that fills the slide leaves no room for its rule" {
+  full = "[[size: 16x4]]\n# {"sixteen-columns! ".repeat(4)}\n"
+  expect pages_of(full).size == 1
+  expect pages_of("{full}[[a]]") fails Mistake { line: 2, problem: :heading_too_big }
+}
+
+test "a character that's wider than the room beside its bullet is refused" {
+  stairs = List.filled_by(7, at => "[[{"-".repeat(at + 1)} a]]").join(" ")
+  expect pages_of("[[size: 17x40]] {stairs}\n[[-------- a]]").size == 1
+  expect pages_of("[[size: 17x40]] {stairs}\n[[-------- 水]]") fails Mistake {
+    line: 2,
+    problem: :too_deep,
+  }
+}

@@ -110,6 +110,15 @@ test "one press for each cue that read prints brings up each screen that deck pr
   })
 }
 
+test "present ends by the signal that stops it" with scenarios {
+  with_tool(() => {
+    process = start_command("present bread", has_terminal: true)
+    expect shows(process, "Bread")
+    process.signal(:term)
+    expect process.wait_for_exit(1s) == 143
+  })
+}
+
 test "present needs a terminal" with scenarios {
   with_tool(() => {
     ran = run_command("present bread")

@@ -47,8 +47,15 @@ test "punctuation stays with its word" {
   expect marked_speech("[[a]] and [[dim: a]].NET") == "|a and |.NET"
 }
 
-test "every kind of closing quote or bracket goes back to its word" {
-  expect marked_speech("[[a]] is 'done [[dim: a]]' now") == "|a is 'done'| now"
+test "every kind of opening quote or bracket comes after the cue" {
+  opening = each("\"", "'", "(", "[", "“", "‘", "«", "¿", "¡")
+  written = opening.replace("[", `\[`)
+  expect marked_speech("say {written}[[a]]") == "say |{opening}a"
+}
+
+test "every kind of closing punctuation goes back to its word" {
+  closing = each(".", ",", ";", ":", "!", "?", "…", ")", "”", "’", "»", "\"", "'")
+  expect marked_speech("[[a]] is done [[dim: a]]{closing} now") == "|a is done{closing}| now"
   expect marked_speech(`[[a]] is [done [[dim: a]]\] now`) == "|a is [done]| now"
   expect marked_speech("[[a]] is done [[dim: a]].\tNext") == "|a is done.|\tNext"
 }

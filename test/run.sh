@@ -22,6 +22,9 @@ printf '# Bread\nYou need [[- flour]].\n' > talk
 expect_exit 0 "$PROGRAM" deck talk
 expect_text out '• flour'
 
+expect_exit 3 sh -c '"$PROGRAM" read talk > /dev/full'
+expect_text err 'the output is incomplete'
+
 printf '[[open\n' > broken
 expect_exit 1 "$PROGRAM" deck broken
 expect_text err 'broken:1: this [[ has no ]]'
