@@ -100,8 +100,6 @@ pub fn lay_out(line: Int, heading: Str, outline: Outline, size: SlideSize) -> La
   for index, part in divided.parts {
     invariant every page in pages { page.has_parents(outline) and page.rows.size <= size.rows }
 
-    invariant every page in pages { is_made_of(page.rows, heading, outline) }
-
     pages.push(page_of(header(title, size.columns, index + 1, divided.parts.size), blocks, part))
   }
 
@@ -160,14 +158,7 @@ fn page_of(header_rows: [Row], blocks: [List<Row>], part: [Size]) -> Page {
       ink_for(:phrase(done), rows) == ink_for(:phrase(done), blocks[done])
     }
 
-    invariant ink_for(:heading, rows) == ink_for(:heading, header_rows)
-
     proof has_no_ink(:phrase(at), rows)
-    proof has_no_ink(:heading, blocks[at])
-    prove every done in part[..index] { ink_for(:phrase(done), blocks[at]).size == 0 } by {
-      has_no_ink(:phrase(done), blocks[at])
-    }
-
     rows.extend(blocks[at])
   }
 
@@ -185,10 +176,7 @@ fn title_page(title: [Text], size: SlideSize) -> Page {
   claim if title.size <= size.rows { result.rows.size <= size.rows }
 
   var rows = List.filled((size.rows - title.size) / 2, Row { text: "", role: :spacing })
-  proof has_no_ink(:heading, rows)
-  for index, text in title {
-    invariant ink_for(:heading, rows) == ink_of_all(title[..index])
-
+  for text in title {
     rows.push(Row { text: centered(text, size.columns), role: :heading })
   }
 
@@ -219,7 +207,6 @@ fn rule(columns: Int, part: Size, part_count: Size) -> Text {
   claim is_decoration(result)
 
   label = if part_count > 1 { " {part}/{part_count}" } else { "" }
-  prove is_decoration(label)
   "─".repeat(columns - label.size) + label
 }
 
@@ -239,10 +226,7 @@ fn block(phrase: Phrase, at: Size, columns: Int) -> List<Row> {
     invariant ink_for(:phrase(at), rows)
       == if index == 0 { [] } else { bullet_of(phrase) + ink_of_all(wrapped[..index]) }
 
-    margin = margin_of(phrase, index == 0)
-    text = margin + words
-    prove ink(text) == ink(margin) + ink(words)
-    prove ink_of_all(wrapped[..index + 1]) == ink_of_all(wrapped[..index]) + ink(words)
+    text = margin_of(phrase, index == 0) + words
 
     // Wrapping splits a long word, but not a single character that's wider than the room.
     if unicode.display_width(text) > columns {
@@ -261,7 +245,5 @@ fn margin_of(phrase: Phrase, is_first_row: Bool) -> Text {
 
   has_bullet = is_first_row and phrase.dashes > 0
   bullet = if has_bullet { "{bullets[(phrase.dashes - 1) % bullets.size]} " } else { "" }
-  margin = unicode.pad_start(bullet, phrase.dashes * indent_per_level)
-  prove ink(margin) == ink(bullet)
-  margin
+  unicode.pad_start(bullet, phrase.dashes * indent_per_level)
 }

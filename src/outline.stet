@@ -98,12 +98,7 @@ pub fn Outline.family_end(self, at: Size) -> Size {
   }
 
   var end: Size = at + 1
-  while end < @phrases.size and @phrases[end].parent is some(parent) and parent >= at {
-    invariant end == at + 1 or @encloses(at, end - 1)
-
-    end += 1
-  }
-
+  while end < @phrases.size and @phrases[end].parent is some(parent) and parent >= at { end += 1 }
   end
 }
 

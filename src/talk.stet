@@ -95,7 +95,6 @@ pub fn play(script: Script) -> Talk {
 
   var beats = List<Beat>(), idle_lines = List<Int>()
   for index, slide in script.slides {
-    invariant advances_in_place(beats) and every beat in beats { beat.slide < index }
     invariant every done in 0..index { presents(beats, done, script.slides[done]) }
 
     placed = layout.lay_out(slide.line, slide.heading, slide.outline, script.size)
@@ -106,7 +105,6 @@ pub fn play(script: Script) -> Talk {
 
     for at, step in steps {
       invariant advances_in_place(beats) and every beat in beats { beat.slide <= index }
-      invariant every done in 0..index { presents(beats, done, script.slides[done]) }
       invariant every done in 0..at {
         any beat in beats { beat.slide == index and beat.screen == steps[done].screen }
       }

@@ -65,8 +65,6 @@ proof fn words_have_all_ink(text: [u8]) {
   if start < text.size {
     end = text.word_end(start + 1)
     words_have_all_ink(text[end..])
-    prove text == text[..start] + text[start..end] + text[end..]
-    prove ink(text) == ink(text[start..end]) + ink(text[end..])
   }
 }
 
