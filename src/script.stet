@@ -24,6 +24,7 @@ pub data Mark { line: Int, offset: Size, is_joined: Bool, verb: Verb, first: Siz
 type Draft { slide: Slide, step_start: Size = 0 }
   claim @step_start <= @slide.outline.phrases.size
   claim every mark in @slide.marks { mark.first < @slide.outline.phrases.size }
+  // Each phrase is revealed, and one from before `step_start` is safe from the marks still to come.
   claim every phrase in 0..@slide.outline.phrases.size {
     any at in 0..@slide.marks.size {
       @slide.reveals(at, phrase)
@@ -57,16 +58,18 @@ pub spec fn Slide.reveals_every_phrase(self) -> Bool {
   }
 }
 
-// The texts that a slide can put on the screen, in order.
-spec fn Slide.texts(self) -> [Text] {
-  (if @heading == "" { [] } else { [@heading] }) + @outline.phrases.map(phrase => phrase.text)
+// Something that's meant for the screen.
+spec type Marked = heading(Text) | phrase(dashes: Size, text: Text)
+
+spec fn Slide.marked(self) -> [Marked] {
+  phrases = @outline.phrases.map(phrase => Marked.phrase(phrase.dashes, phrase.text))
+  if @heading == "" { phrases } else { [Marked.heading(@heading)] + phrases }
 }
 
-// The text that a token marks for the screen, if any.
-spec fn marked_text(token: Token) -> [Text] {
+spec fn marked_by(token: Token) -> [Marked] {
   match token.content {
-    :heading(text) if text != "" => [text]
-    :mark(_, :phrase(_, text)) => [text]
+    :heading(text) if text != "" => [:heading(text)]
+    :mark(_, :phrase(dashes, text)) => [:phrase(dashes, text)]
     else => []
   }
 }
@@ -74,16 +77,16 @@ spec fn marked_text(token: Token) -> [Text] {
 pub fn parse(source: [u8]) -> Script { assemble(tokens.split(source)) }
 
 fn assemble(all_tokens: [Token]) -> Script {
-  // The slides have the headings and phrases that were marked, and none of the prose.
+  // The slides have the headings and phrases that were marked, each at its level, and no prose.
   claim if succeeds {
-    result.slides.flat_map(slide => slide.texts())
-      == all_tokens.flat_map(token => marked_text(token))
+    result.slides.flat_map(slide => slide.marked())
+      == all_tokens.flat_map(token => marked_by(token))
   }
 
   var drafts = List<Draft>(), size: SlideSize? = none
   for at, token in all_tokens {
-    invariant drafts.flat_map(draft => draft.slide.texts())
-      == all_tokens[..at].flat_map(each => marked_text(each))
+    invariant drafts.flat_map(draft => draft.slide.marked())
+      == all_tokens[..at].flat_map(each => marked_by(each))
 
     match token.content {
       :size(chosen) if drafts.is_empty() and size is none => size = chosen
@@ -100,7 +103,7 @@ fn assemble(all_tokens: [Token]) -> Script {
 
   if drafts.is_empty() { fail Mistake { line: 1, problem: :empty_script } }
   slides = drafts.map(draft => draft.slide)
-  proof flat_map_same(slides, slide => slide.texts(), drafts, draft => draft.slide.texts())
+  proof flat_map_same(slides, slide => slide.marked(), drafts, draft => draft.slide.marked())
   Script { size: size else SlideSize {}, slides }
 }
 
@@ -112,8 +115,9 @@ fn latest(edit drafts: List<Draft>) -> edit Draft {
 
 fn Draft.add_mark(edit self, line: Int, is_joined: Bool, instruction: Instruction) {
   claim if succeeds {
-    @slide.texts()
-      == (old @slide).texts() + if instruction is :phrase(_, text) { [text] } else { [] }
+    @slide.marked()
+      == (old @slide).marked()
+        + if instruction is :phrase(dashes, text) { [Marked.phrase(dashes, text)] } else { [] }
   }
 
   edit slide = @slide
@@ -147,7 +151,7 @@ fn Slide.next_mark_offset(self) -> Size {
 // Punctuation that follows a mark with no words, as in `done [[dim: it]].`, goes back to the word
 // that it ends.
 fn Draft.add_prose(edit self, text: Str) {
-  claim @slide.texts() == (old @slide).texts()
+  claim @slide.marked() == (old @slide).marked()
 
   edit slide = @slide
   (closing, rest) =

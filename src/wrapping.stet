@@ -27,6 +27,8 @@ pub fn wrap(text: Str, columns: Int) -> List<Text> {
     spec so_far = ink_of_all(rows) + ink(word)
     rows.push("")
     used = 0
+
+    // A `for` loop wouldn't tell the proof that it stops only at the end of the word.
     var characters = unicode.graphemes(word)
     while not characters.rest.is_empty() {
       invariant ink_of_all(rows) + ink(characters.rest) == so_far
