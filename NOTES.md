@@ -30,6 +30,11 @@
 - A point that appears brings back a hidden parent, and leaves a dim one dim. `dim:` doesn't bring
   back what's hidden.
 - Any step that leaves the screen as it was gets no cue, and a warning. The exit code is still 0.
+  What it dimmed or hid on another part stays so, if `show:` turns back there. A new slide or part
+  always gets a cue, even if it looks like the last.
+- A cue goes before an opening quote or bracket that touches its mark. Closing punctuation right
+  after a `dim:`, `hide:` or `show:` goes back to the word before, if a space follows it and the
+  paragraph has such a word.
 - Hiding a phrase in the step that first reveals it is a mistake.
 - Names in `dim:`, `hide:` and `show:` ignore case. Of two identical phrases, they mean the later.
 - A point can only nest under a list item, and not under a plain line.

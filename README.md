@@ -55,14 +55,29 @@ unreadable file exits with 2, and lost output or a missing terminal with 3.
 
 ## What's proved
 These hold for every script that's accepted:
-- A nested point is never on a screen without its parent.
+- Every heading and phrase that you marked comes up on some screen.
+- A screen has its slide's heading, some of that slide's phrases with their bullets, and the rule
+  and part number under the heading. It has no other words, so your prose stays off it.
+- A heading or a phrase is never shown in part. Apart from spaces, it has just the characters that
+  you marked, in order.
+- A nested point is never on a screen without the whole of its parent.
 - An advance that stays on the same part of a slide changes something, and leaves every line in its
   row, word for word, apart from phrases that vanish altogether.
-- Every phrase has a place on some part of its slide, and no screen has more rows than the size allows.
+- No screen has more rows than the size allows.
 - The reading copy's rows have one cue for each screen after the first, numbered in order from 1.
 
-The proofs stop at those screens and rows. Printing and drawing them, and the keys, are only tested.
+The proofs begin once the script has been split into headings, marks and prose, and they stop at
+those screens and rows. They don't say that a good script is accepted, or at which cue a phrase
+comes up. That no heading or phrase is too wide is checked on every run.
 
-These are tested on generated talks, by reading both printouts: each cue stands at its mark, every
-phrase gets revealed, steps dim and hide what they should, unmarked prose stays off the screen, and
-the reading copy has all of your words. That no line is too wide is checked on every run.
+## What's only tested
+Generated talks are compared with a plain model (src/model.tests). They have divided and undivided
+slides, every kind of mark and heading, and punctuation next to the marks. They check:
+- every row of every screen that `deck` prints, so where slides are divided and what's dim or hidden
+- that each cue stands at its mark or heading, and that the reading copy has all of your words
+- which steps get a warning in place of a cue
+- that a talk is refused just when something is too tall, or a step hides what it reveals
+- that `present` shows the deck's screen for each cue, after any keys and changes of terminal size
+
+Splitting a script is tested on examples, and on jumbles of markup and awkward Unicode. Finding a
+phrase by its words, the other mistakes and the exit codes are tested on examples.
