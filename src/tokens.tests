@@ -56,3 +56,13 @@ test "a mark needs words" {
   inside = each("", " ", "-", "+", "+ -- ", "dim:", "\u{200b}")
   expect split("[[{inside}]]") fails Mistake { line: 1, problem: :empty_mark }
 }
+
+test "a heading isn't lost to a space that's stray or of another kind" {
+  line = each("#\u{a0}B", "#\u{3000}B", "\u{feff}# B", "\u{200f}# B")
+  expect contents("# A\n{line}") == [:heading("A"), :heading("B")]
+  expect split("# A\n # B") fails Mistake { line: 2, .. }
+}
+
+test "a no-break space can follow a mark's sign" {
+  expect first("[[+\u{a0}-\u{a0}item]]") == :mark(true, :phrase(1, "item"))
+}
