@@ -66,3 +66,50 @@ test "a heading isn't lost to a space that's stray or of another kind" {
 test "a no-break space can follow a mark's sign" {
   expect first("[[+\u{a0}-\u{a0}item]]") == :mark(true, :phrase(1, "item"))
 }
+
+// Something that a speaker can't see. The spaces are a tab and all of Unicode's.
+type Space = Int where 0 <= it < spaces.size
+type Invisible = Int where 0 <= it < invisibles.size
+
+const spaces = " \t\u{a0}\u{1680}\u{202f}\u{205f}\u{3000}".char_list()
+  + List.filled_by(11, at => Char.of(u32(0x2000 + at)) else panic("it's a space"))
+
+const invisibles = "\u{ad}\u{200b}\u{200e}\u{200f}\u{202b}\u{2060}\u{2067}\u{feff}".char_list()
+
+fn unseen(picks: [Invisible]) -> Text { picks.map(pick => "{invisibles[pick]}").join("") }
+
+test "markup means what it looks like, whatever its spaces are" (
+  space: Space,
+  more: List<Space>,
+  invisible: List<Invisible>,
+) {
+  // _ stands for some spaces, and ^ for what has no width.
+  pattern = each(
+    "^#^_A",
+    "^##^_",
+    "^#^",
+    "[[^-^_a]]",
+    "[[_--_a]]",
+    "[[^+^_-_a]]",
+    "[[+_^dim:_a]]",
+    "[[_^hide:_a]]",
+    "[[_^size:_^20x6^_]]",
+  )
+
+  gap = ([space] + more).map(pick => "{spaces[pick]}").join("")
+  typed = pattern.replace("_", gap).replace("^", unseen(invisible))
+  expect contents("x\n{typed}") == contents("x\n{pattern.replace("_", " ").replace("^", "")}")
+}
+
+test "a line that looks like a heading is never taken for prose" (
+  before: List<Invisible>,
+  indent: List<Space>,
+  space: Space,
+) {
+  line = "{unseen(before)}{indent.map(pick => "{spaces[pick]}").join("")}#{spaces[space]}A"
+  if indent.is_empty() {
+    expect contents("x\n{line}").last() == :heading("A")
+  } else {
+    expect split("x\n{line}") fails Mistake { line: 2, .. }
+  }
+}
