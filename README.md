@@ -33,7 +33,7 @@ is read like this:
 
 | Write | To |
 |-|-|
-| `# Heading`, on its own line | start a slide. `#` alone starts one without a heading |
+| `# Heading`, on its own line and not indented | start a slide. `#` alone starts one without a heading |
 | `[[words]]` | say these words, and show them as a line |
 | `[[- words]]` | say them, and show them as a list item |
 | `[[-- words]]`, `[[--- words]]` | nest a point under the latest item with one dash fewer |

@@ -45,8 +45,12 @@ pub fn split(source: [u8]) -> List<Token> {
 fn Lexer.add_line(edit self, line: Int, text: Str) {
   if text.chars.any(is_control) { fail Mistake { line, problem: :control_character } }
 
-  if heading_in(text) is some(raw) {
+  // An indented # could be a heading or a line of quoted code, so neither is guessed. Inside a mark
+  // it's just more of the phrase.
+  (indent, _) = split_gap(text)
+  if heading_in(text) is some(raw) and (indent.is_empty() or @open_mark is none) {
     @end_paragraph(line)
+    if not indent.is_empty() { fail Mistake { line, problem: :indented_heading } }
     if has_brackets(raw) { fail Mistake { line, problem: :mark_in_heading } }
     @tokens.push(Token { line, content: :heading(tidy(raw)) })
   } else if unicode.trim(text).is_empty() {
@@ -114,20 +118,36 @@ fn heading_in(line: Str) -> Str? {
 // Counts the copies of `sign` that make up the first word, and returns the text after them. The
 // count is 0 if the word has anything else in it, as #1 and -5 do.
 fn leading_sign(text: Str, sign: Char) -> (Size, Str) {
-  (run, rest) = unicode.split_prefix_where(text, c => c == sign)
-  if rest.is_empty() or rest[0].is_space() { (run.size, rest.trim()) } else { (0, text) }
+  (run, after) = unicode.split_prefix_where(from_first_visible(text), c => c == sign)
+  (gap, rest) = split_gap(after)
+  is_word = not run.is_empty() and (not gap.is_empty() or rest.chars.all(is_unseen))
+  if is_word { (run.size, rest) } else { (0, text) }
+}
+
+// Word processors and keyboards put in other kinds of space, and characters that have no width.
+fn is_unseen(c: Char) -> Bool { c.is_space() or unicode.is_default_ignorable(c) }
+
+fn from_first_visible(text: Str) -> Str { unicode.split_prefix_where(text, is_unseen).1 }
+
+// Splits after the last space that comes before anything visible. So a mark that sets the direction
+// of the first word stays with that word.
+fn split_gap(text: Str) -> (Str, Str) {
+  (blank, _) = unicode.split_prefix_where(text, is_unseen)
+  (gap, _) = unicode.split_suffix_where(blank, c => not c.is_space())
+  (gap, text[gap.size..])
 }
 
 fn read_mark(line: Int, raw: Str) -> Content {
-  if raw.trim().strip_prefix("size:") is some(size) {
-    return :size(read_size(size.trim()) else fail Mistake { line, problem: :bad_size })
+  if from_first_visible(raw).strip_prefix("size:") is some(size) {
+    return :size(read_size(size) else fail Mistake { line, problem: :bad_size })
   }
 
-  (pluses, after_plus) = leading_sign(raw.trim(), '+')
+  (pluses, after_plus) = leading_sign(raw, '+')
   is_joined = pluses == 1
-  body = if is_joined { after_plus } else { raw.trim() }
-  if body.cut(':') is (name, some(words)) and Verb.from_name(name) is some(verb) {
-    return :mark(is_joined, :change(verb, words_of_mark(line, words)))
+  body = if is_joined { after_plus } else { raw }
+  if from_first_visible(body).cut(':') is (name, some(words))
+      and Verb.from_name(name) is some(verb) {
+    return :mark(is_joined, :change(verb, words_of_mark(line, split_gap(words).1)))
   }
 
   (dashes, text) = leading_sign(body, '-')
@@ -135,7 +155,7 @@ fn read_mark(line: Int, raw: Str) -> Content {
 }
 
 fn read_size(text: Str) -> SlideSize? {
-  (columns, some(rows)) = text.cut('x') else return none
+  (columns, some(rows)) = unicode.trim_where(text, is_unseen).cut('x') else return none
   SlideSize { columns: try Columns.of(try columns.to_int()), rows: try Rows.of(try rows.to_int()) }
 }
 
@@ -147,7 +167,7 @@ fn words_of_mark(line: Int, raw: Str) -> Text {
 
 // Returns the words with one space between them, or nothing if none of them can be seen.
 fn tidy(raw: Str) -> Text {
-  if raw.chars.all(c => c.is_space() or unicode.is_default_ignorable(c)) { return "" }
+  if raw.chars.all(is_unseen) { return "" }
   unescape(raw).words().list().join(" ")
 }
 

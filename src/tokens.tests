@@ -25,6 +25,8 @@ test "each kind of mark" {
 test "text that only looks like markup is kept" {
   expect first("#1 fan") == :prose("#1 fan ")
   expect first(`\# a [b] \[\[c\]\] C:\é \\`) == :prose(`# a [b] [[c]] C:\é \ `)
+  expect first("#\u{fe0f}\u{20e3} key") == :prose("#\u{fe0f}\u{20e3} key ")
+  expect first("[[the\n  # of loaves]]") == :mark(false, :phrase(0, "the # of loaves"))
   expect first("[[-5 or +5]]") == :mark(false, :phrase(0, "-5 or +5"))
   expect first("[[++ i]]") == :mark(false, :phrase(0, "++ i"))
   expect first("[[a[0]]]") == :mark(false, :phrase(0, "a[0]"))
@@ -60,7 +62,12 @@ test "a mark needs words" {
 test "a heading isn't lost to a space that's stray or of another kind" {
   line = each("#\u{a0}B", "#\u{3000}B", "\u{feff}# B", "\u{200f}# B")
   expect contents("# A\n{line}") == [:heading("A"), :heading("B")]
-  expect split("# A\n # B") fails Mistake { line: 2, .. }
+  expect split("# A\n # B") fails Mistake { line: 2, problem: :indented_heading }
+}
+
+test "a mark that sets the direction of a word stays with it" {
+  expect first("# \u{200f}A") == :heading("\u{200f}A")
+  expect first("[[\u{200f}a]]") == :mark(false, :phrase(0, "\u{200f}a"))
 }
 
 test "a no-break space can follow a mark's sign" {
@@ -110,6 +117,6 @@ test "a line that looks like a heading is never taken for prose" (
   if indent.is_empty() {
     expect contents("x\n{line}").last() == :heading("A")
   } else {
-    expect split("x\n{line}") fails Mistake { line: 2, .. }
+    expect split("x\n{line}") fails Mistake { line: 2, problem: :indented_heading }
   }
 }
