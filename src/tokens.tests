@@ -120,3 +120,8 @@ test "a line that looks like a heading is never taken for prose" (
     expect split("x\n{line}") fails Mistake { line: 2, problem: :indented_heading }
   }
 }
+
+test "a bracket of the prose isn't taken into the mark that it touches" {
+  aside = each("[see [[flour]]]", "[[[dim: flour]] pause]", "[[[- flour]]]")
+  expect split("one\n{aside}") fails Mistake { line: 2, .. }
+}
