@@ -125,3 +125,31 @@ test "a bracket of the prose isn't taken into the mark that it touches" {
   aside = each("[see [[flour]]]", "[[[dim: flour]] pause]", "[[[- flour]]]")
   expect split("one\n{aside}") fails Mistake { line: 2, .. }
 }
+
+// A piece of a phrase whose brackets are in pairs.
+table Term | text: Str | shown: Str {
+  word     | "a"       | "a"
+  space    | " "       | " "
+  index    | "[0]"     | "[0]"
+  escaped  | `\[`      | "["
+  closer   | `\]`      | "]"
+  slash    | `\\`      | `\`
+}
+
+test "a mark has its own brackets and none of the prose's, or else it's refused" (
+  before: List<Term>,
+  after: List<Term>,
+) {
+  (opening, closing) = (each("", "[", "[so "), each("", "]", " so]"))
+  terms = before + [Term.word] + after
+  last = each("", "[b[0]]")
+  inside = terms.map(term => term.text).join("") + last
+  shown = (terms.map(term => term.shown).join("") + last).words().list().join(" ")
+
+  found = contents("{opening}[[{inside}]]{closing}") catch Mistake(_) {
+    expect opening == "[" or closing == "]"
+    return
+  }
+
+  expect found.filter(content => content is :mark(_, _)) == [:mark(false, :phrase(0, shown))]
+}
