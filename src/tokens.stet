@@ -77,7 +77,12 @@ fn Lexer.add_prose_line(edit self, line: Int, text: Str) {
       if scanner.eat("[[") { fail Mistake { line: open.line, problem: :unclosed_mark } }
       if scanner.eat("]]") {
         // The last two brackets of a run close the mark, so that it can end with one, as in a[0].
-        content = read_mark(open.line, open.raw + scanner.eat_while("]"))
+        closing = scanner.eat_while("]")
+        if has_loose_bracket(open.raw, closing.size) {
+          fail Mistake { line: open.line, problem: :loose_bracket }
+        }
+
+        content = read_mark(open.line, open.raw + closing)
         @tokens.push(Token { line: open.line, content })
         @open_mark = none
       }
@@ -103,6 +108,23 @@ fn eat_until_brackets(edit scanner: scan.Scanner) -> Text {
 fn has_brackets(text: Str) -> Bool {
   var scanner = scan.new(text)
   eat_until_brackets(edit scanner).size < text.size
+}
+
+// Whether a bracket that touches a mark's [[ or ]] lacks a partner further inside, so that it could
+// as well belong to the prose. The mark has `raw` in it, and then `closing_count` more brackets.
+fn has_loose_bracket(raw: Str, closing_count: Size) -> Bool {
+  var scanner = scan.new(raw), unpaired = List<Size>()
+  while not scanner.is_at_end() {
+    at = scanner.offset()
+    match scanner.next() {
+      some('[') => unpaired.push(at)
+      some(']') => _ = unpaired.pop()
+      some('\\') => _ = scanner.next()
+      else => {}
+    }
+  }
+
+  unpaired.has(0) or closing_count > unpaired.size
 }
 
 // Marks that set the direction of text are allowed, since some languages need them.

@@ -123,7 +123,7 @@ test "a line that looks like a heading is never taken for prose" (
 
 test "a bracket of the prose isn't taken into the mark that it touches" {
   aside = each("[see [[flour]]]", "[[[dim: flour]] pause]", "[[[- flour]]]")
-  expect split("one\n{aside}") fails Mistake { line: 2, .. }
+  expect split("one\n{aside}") fails Mistake { line: 2, problem: :loose_bracket }
 }
 
 // A piece of a phrase whose brackets are in pairs.
