@@ -22,3 +22,15 @@ test "a phrase is found by all of its words, or by some that no other has" {
   expect outline.find(9, "flour") fails Mistake { line: 9, problem: :ambiguous_phrase }
   expect outline.find(9, "salt") fails Mistake { line: 9, problem: :unknown_phrase }
 }
+
+fn outline_with(texts: [Text]) -> Outline {
+  var outline = Outline()
+  for text in texts { _ = outline.add(1, 1, text) }
+  outline
+}
+
+test "quoting all of a phrase doesn't find another" {
+  expect outline_with(["Polish", "polish"]).find(9, "Polish") == 0
+  expect outline_with(["cafe\u{301}", "café noir"]).find(9, "café") == 0
+  expect outline_with(["10\u{a0}kg", "110 kg"]).find(9, "10 kg") == 0
+}
