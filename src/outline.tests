@@ -34,3 +34,34 @@ test "quoting all of a phrase doesn't find another" {
   expect outline_with(["cafe\u{301}", "café noir"]).find(9, "café") == 0
   expect outline_with(["10\u{a0}kg", "110 kg"]).find(9, "10 kg") == 0
 }
+
+// Words that are easy to mix up. Each can be written in two ways that look the same.
+table Word | typed: Str | pasted: Str {
+  cafe     | "café"     | "cafe\u{301}"
+  capital  | "Café"     | "Cafe\u{301}"
+  longer   | "cafés"    | "cafe\u{301}s"
+  plain    | "cafe"     | "ca\u{ad}fe"
+  street   | "Straße"   | "\u{200e}Straße"
+  shouted  | "STRASSE"  | "STRASSE"
+}
+
+data Written { first: Word, second: Word?, is_pasted: Bool }
+
+fn Written.text(self, is_pasted: Bool) -> Text {
+  words = [some(@first), @second].filter_map(word => word)
+  words
+    .map(word => if is_pasted { word.pasted } else { word.typed })
+    .join(if is_pasted { "\u{a0}" } else { " " })
+}
+
+test "every phrase is found by what it looks like, unless a later one looks the same" (
+  phrases: List<Written>,
+  is_name_pasted: Bool,
+) {
+  outline = outline_with(phrases.map(phrase => phrase.text(phrase.is_pasted)))
+  for phrase in phrases {
+    expect outline.find(9, phrase.text(is_name_pasted)) == phrases.find_last_where(
+      other => other.first == phrase.first and other.second == phrase.second
+    )
+  }
+}
