@@ -40,7 +40,8 @@
   after a `dim:`, `hide:` or `show:` goes back to the word before, if a space follows it and the
   paragraph has such a word.
 - Hiding a phrase in the step that first reveals it is a mistake.
-- Names in `dim:`, `hide:` and `show:` ignore case. Of two identical phrases, they mean the later.
+- Names in `dim:`, `hide:` and `show:` ignore case, unless a whole phrase has just that spelling. They
+  ignore what can't be seen, such as the kind of space. Of two identical phrases, they mean the later.
 - A point can only nest under a list item, and not under a plain line.
 - A phrase is never divided between parts. One that doesn't fit under its heading and parents is a
   mistake. A word that's wider than a row is split.

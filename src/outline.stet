@@ -3,7 +3,21 @@ import unicode
 import ./mistake { Mistake }
 
 // `dashes` is 0 for a line of its own, 1 for a list item, and more for a nested point.
-pub data Phrase { line: Int, dashes: Size, text: Text, parent: Size? }
+pub data Phrase { line: Int, dashes: Size, text: Text, name: Name, parent: Size? }
+
+// Texts that look the same have the same `spelling`, however they were typed. `key` ignores case
+// too.
+pub type Name { spelling: Text, key: Text }
+
+fn Name.new(text: Str) -> Name {
+  var visible = ""
+  for c in text.chars {
+    if not unicode.is_default_ignorable(c) { visible.push_char(c) }
+  }
+
+  spelling = unicode.nfc(unicode.words(visible).join(" "))
+  Name { spelling, key: unicode.name_key(spelling) }
+}
 
 pub type Outline { pub readonly phrases: List<Phrase> = [] }
   // Only a nested point has a parent, which is the nearest item above it with one dash fewer.
@@ -45,7 +59,7 @@ pub fn Outline.add(edit self, line: Int, dashes: Size, text: Str) -> Size {
     parent = above
   }
 
-  @phrases.push(Phrase { line, dashes, text, parent })
+  @phrases.push(Phrase { line, dashes, text, name: Name(text), parent })
   @phrases.size - 1
 }
 
@@ -102,18 +116,19 @@ pub fn Outline.family_end(self, at: Size) -> Size {
   end
 }
 
-// Finds the latest phrase that's exactly `words`, or else the only one that contains them.
+// Finds the latest phrase that's exactly `words`, or else the latest that differs only in case, or
+// else the only one that contains them.
 pub fn Outline.find(self, line: Int, words: Str) -> Size {
   claim if succeeds { result < @phrases.size }
 
-  if @phrases.find_last_where(phrase => unicode.equals_no_case(phrase.text, words)) is some(at) {
-    return at
-  }
+  wanted = Name(words)
+  whole = @phrases.find_last_where(phrase => phrase.name.spelling == wanted.spelling)
+    else @phrases.find_last_where(phrase => phrase.name.key == wanted.key)
+  if whole is some(at) { return at }
 
-  wanted = unicode.fold_simple(words)
   var found: Size? = none
   for at, phrase in @phrases {
-    if not unicode.fold_simple(phrase.text).contains(wanted) { continue }
+    if not phrase.name.key.contains(wanted.key) { continue }
     if found is not none { fail Mistake { line, problem: :ambiguous_phrase } }
     found = at
   }
