@@ -36,3 +36,8 @@ test "a step that's no advance leaves no gap" {
 test "prose is wrapped, and can't pass for a cue" {
   expect lines_of("▶ 1 {"word ".repeat(13)}") == ["        ▶ 1{" word".repeat(12)}", "        word"]
 }
+
+test "words don't run together at the end of a phrase" {
+  expect lines_of(each("[[flour ]]and salt", "[[flour\n]]and salt")) == ["▶ 1     flour and salt"]
+  expect lines_of("[[- flour]][[+ - salt]]") == ["▶ 1     flour salt"]
+}
