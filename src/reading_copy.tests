@@ -1,3 +1,4 @@
+import ./printouts { read_copy }
 import ./script
 
 fn lines_of(source: Str) -> List<Text> {
@@ -40,4 +41,32 @@ test "prose is wrapped, and can't pass for a cue" {
 test "words don't run together at the end of a phrase" {
   expect lines_of(each("[[flour ]]and salt", "[[flour\n]]and salt")) == ["▶ 1     flour and salt"]
   expect lines_of("[[- flour]][[+ - salt]]") == ["▶ 1     flour salt"]
+}
+
+// A word, as prose or in a mark. Its space may be inside the mark, and two marks need none.
+table Saying    | before: Str | after: Str {
+  prose         | " "         | " "
+  marked        | "[["        | "]]"
+  joined        | "[[+ - "    | "]]"
+  padded        | "[[ "       | " ]]"
+  padded_joined | "[[+ "      | "\u{a0}]]"
+  broken        | "[[+ "      | "\n]]"
+}
+
+test "each word is read by itself, wherever its spaces fall" (sayings: List<(Saying, Bool)>) {
+  var source = "[[first]]", words: List<Text> = ["first"], has_space = false
+  for (saying, dims) in sayings {
+    if dims { source.add("[[+ dim: first]]") }
+    word = "w{words.size}"
+    source.add(if saying is :prose and has_space { "" } else { saying.before })
+    source.add("{word}{saying.after}")
+    words.push(word)
+    has_space = saying is not :marked | :joined
+  }
+
+  expect read_copy(source).flat_map(passage => passage) == words
+}
+
+test "punctuation or the rest of a word can still touch a phrase" {
+  expect lines_of("[[ flour ]], [[+ egg]]s") == ["▶ 1     flour, eggs"]
 }
