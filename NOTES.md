@@ -39,6 +39,7 @@
 - A cue goes before an opening quote or bracket that touches its mark. Closing punctuation right
   after a `dim:`, `hide:` or `show:` goes back to the word before, if a space follows it and the
   paragraph has such a word.
+- The reading copy has a space between two phrases that touch, and in `[[flour ]]and`.
 - Hiding a phrase in the step that first reveals it is a mistake.
 - Names in `dim:`, `hide:` and `show:` ignore case, unless a whole phrase has just that spelling. They
   ignore what can't be seen, such as the kind of space. Of two identical phrases, they mean the later.

@@ -25,7 +25,10 @@ pub data Token { line: Int, content: Content }
 
 // A mark may run over several lines, so its text is collected until it closes.
 type OpenMark { line: Int, raw: Text = "" }
-type Lexer { tokens: List<Token> = [], open_mark: OpenMark? = none }
+
+// What was said last. A padded phrase has a space before its ]].
+type Said = prose | phrase | padded_phrase
+type Lexer { tokens: List<Token> = [], open_mark: OpenMark? = none, said: Said = :prose }
 
 const special = ascii_set(`\[]`)
 const punctuation = ascii_set_where(c => c is '!'..='/' | ':'..='@' | '['..='`' | '{'..='~')
@@ -82,16 +85,35 @@ fn Lexer.add_prose_line(edit self, line: Int, text: Str) {
           fail Mistake { line: open.line, problem: :loose_bracket }
         }
 
-        content = read_mark(open.line, open.raw + closing)
-        @tokens.push(Token { line: open.line, content })
+        @add_mark(open.line, open.raw + closing)
         @open_mark = none
       }
     } else {
-      if not raw.is_empty() { @tokens.push(Token { line, content: :prose(unescape(raw)) }) }
+      if not raw.is_empty() { @add_prose(line, unescape(raw)) }
       if scanner.eat("]]") { fail Mistake { line, problem: :unopened_mark } }
       if scanner.eat("[[") { @open_mark = OpenMark { line } }
     }
   }
+}
+
+// Two phrases are never one word, even if nothing is written between them.
+fn Lexer.add_mark(edit self, line: Int, raw: Str) {
+  content = read_mark(line, raw)
+  if content is :mark(_, :phrase(_, _)) {
+    if @said is not :prose { @add_prose(line, " ") }
+    is_padded = not unicode.split_suffix_where(raw, c => c.is_space()).1.is_empty()
+    @said = if is_padded { :padded_phrase } else { :phrase }
+  }
+
+  @tokens.push(Token { line, content })
+}
+
+// The space in `[[flour ]]and` parts two words, but the one in `[[ flour ]],` is only padding.
+fn Lexer.add_prose(edit self, line: Int, text: Str) {
+  starts_word = text.chars.first() is some(c) and (unicode.is_letter(c) or unicode.is_digit(c))
+  gap = if @said is :padded_phrase and starts_word { " " } else { "" }
+  @tokens.push(Token { line, content: :prose(gap + text) })
+  @said = :prose
 }
 
 // Stops before the next [[ or ]] that isn't escaped, or at the end.
@@ -190,7 +212,7 @@ fn words_of_mark(line: Int, raw: Str) -> Text {
 // Returns the words with one space between them, or nothing if none of them can be seen.
 fn tidy(raw: Str) -> Text {
   if raw.chars.all(is_unseen) { return "" }
-  unescape(raw).words().list().join(" ")
+  unescape(unicode.trim(raw)).words().list().join(" ")
 }
 
 // As in Markdown, a backslash makes punctuation plain, and before anything else it's kept.
