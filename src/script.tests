@@ -77,3 +77,14 @@ test "a size has to be in range" {
   size = each("", "40", "15x4", "16x3", "1001x4", "16x1001", "wide", "99999999999999999999x9")
   expect parse("[[size: {size}]]") fails Mistake { line: 1, problem: :bad_size }
 }
+
+test "an opening quote isn't stranded after a dash, or in another language" {
+  expect marked_speech("the answer—“[[no]]”") == "the answer—|“no”"
+  expect marked_speech("er sagt „[[Mehl]]“") == "er sagt |„Mehl“"
+  expect marked_speech("call f([[x]])") == "call f|(x)"
+}
+
+test "closing punctuation isn't stranded between two marks, or in another language" {
+  expect marked_speech("[[a]] is done [[dim: a]].[[hide: a]] Next") == "|a is done.|| Next"
+  expect marked_speech("[[水]]好[[dim: 水]]。") == "|水好。|"
+}
