@@ -88,3 +88,41 @@ test "closing punctuation isn't stranded between two marks, or in another langua
   expect marked_speech("[[a]] is done [[dim: a]].[[hide: a]] Next") == "|a is done.|| Next"
   expect marked_speech("[[水]]好[[dim: 水]]。") == "|水好。|"
 }
+
+// How languages quote, and what else encloses a word.
+table Pair | opening: Str | closing: Str {
+  straight | "\""         | "\""
+  single   | "'"          | "'"
+  english  | "“‘"         | "’”"
+  german   | "„"          | "“"
+  low      | "‚"          | "‘"
+  swiss    | "«"          | "»"
+  swedish  | "”"          | "”"
+  japanese | "「"         | "」"
+  title    | "《"         | "》。"
+  wide     | "（"         | "），"
+  braces   | `{`          | `}`
+  aside    | "(\""        | "!\")"
+  spanish  | "¿"          | "?"
+  arabic   | "("          | ")؟"
+  hindi    | "("          | ")।"
+}
+
+type MarkCount = Int where 0 <= it <= 2
+
+test "wherever marks fall among a word's punctuation, no cue comes between them" (
+  outside: MarkCount,
+  inside: MarkCount,
+  late: MarkCount,
+  last: MarkCount,
+) {
+  (pair, lead) = (each(Pair.all), each(" ", "\u{a0}", "\t", " so—", " so:"))
+  (word, word_marks) = each(("word", 0), ("[[word]]", 1))
+  dim = "[[dim: first]]"
+  source = "[[first]]{lead}{dim.repeat(outside)}{pair.opening}{dim.repeat(inside)}{word}"
+    + "{dim.repeat(late)}{pair.closing}{dim.repeat(last)} next"
+
+  (early_cues, late_cues) = ("|".repeat(outside + inside + word_marks), "|".repeat(late + last))
+  expect marked_speech(source)
+    == "|first{lead}{early_cues}{pair.opening}word{pair.closing}{late_cues} next"
+}
