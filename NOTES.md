@@ -37,8 +37,8 @@
   What it dimmed or hid on another part stays so, if `show:` turns back there. A new slide or part
   always gets a cue, even if it looks like the last.
 - A cue goes before an opening quote or bracket that touches its mark. Closing punctuation right
-  after a `dim:`, `hide:` or `show:` goes back to the word before, if a space follows it and the
-  paragraph has such a word.
+  after a `dim:`, `hide:` or `show:` goes back to the word before, if the paragraph has one and no
+  other word touches it.
 - The reading copy has a space between two phrases that touch, and in `[[flour ]]and`.
 - Hiding a phrase in the step that first reveals it is a mistake.
 - Names in `dim:`, `hide:` and `show:` ignore case, unless a whole phrase has just that spelling. They

@@ -2,6 +2,7 @@
 import unicode
 import ./mistake { Mistake }
 import ./outline { Outline }
+import ./punctuation
 import ./tokens { Instruction, SlideSize, Token, Verb }
 
 // The size decides where slides are divided, and so where the cues are. It's in the script, and not
@@ -94,9 +95,9 @@ fn assemble(all_tokens: [Token]) -> Script {
       :prose(text) if drafts.is_empty() and text.is_blank() => {}
       :paragraph_end if drafts.is_empty() => {}
       :heading(heading) => drafts.push(Draft { slide: Slide { line: token.line, heading } })
-      :mark(is_joined, instruction) =>
-        latest(edit drafts).add_mark(token.line, is_joined, instruction)
-      :prose(text) => latest(edit drafts).add_prose(text)
+      :mark(is_joined, instruction) => latest(edit drafts)
+        .add_mark(token.line, is_joined, instruction, starts_word(all_tokens[at..]))
+      :prose(text) => latest(edit drafts).add_prose(text, starts_word(all_tokens[at + 1..]))
       :paragraph_end => latest(edit drafts).slide.speech.add("\n")
     }
   }
@@ -113,7 +114,27 @@ fn latest(edit drafts: List<Draft>) -> edit Draft {
   drafts[drafts.size - 1]
 }
 
-fn Draft.add_mark(edit self, line: Int, is_joined: Bool, instruction: Instruction) {
+// Whether the first thing that these tokens say is a word, and not a space or the end of one.
+fn starts_word(ahead: [Token]) -> Bool {
+  for token in ahead {
+    match token.content {
+      :mark(_, :change(_, _)) => {}
+      :mark(_, :phrase(_, _)) => return true
+      :prose(text) => return punctuation.starts_word(text)
+      :size(_) | :heading(_) | :paragraph_end => return false
+    }
+  }
+
+  false
+}
+
+fn Draft.add_mark(
+  edit self,
+  line: Int,
+  is_joined: Bool,
+  instruction: Instruction,
+  is_before_word: Bool,
+) {
   claim if succeeds {
     @slide.marked()
       == (old @slide).marked()
@@ -122,7 +143,7 @@ fn Draft.add_mark(edit self, line: Int, is_joined: Bool, instruction: Instructio
 
   edit slide = @slide
   step_start = if is_joined { @step_start } else { slide.outline.phrases.size }
-  offset = slide.next_mark_offset()
+  offset = slide.next_mark_offset(is_before_word)
   match instruction {
     :phrase(dashes, text) => {
       first = slide.outline.add(line, dashes, text)
@@ -142,23 +163,20 @@ fn Draft.add_mark(edit self, line: Int, is_joined: Bool, instruction: Instructio
 
 // A mark goes before any quote or bracket that opens in front of it, so that its cue doesn't
 // strand one at the end of a line.
-fn Slide.next_mark_offset(self) -> Size {
-  (before, _) = unicode.split_suffix_where(@speech, c => "\"'([“‘«¿¡".chars.any(each => each == c))
-  starts_word = before.is_empty() or before[before.size - 1].is_space()
-  max(if starts_word { before.size } else { @speech.size }, @marks.last()?.offset else 0)
+fn Slide.next_mark_offset(self, is_before_word: Bool) -> Size {
+  opening = punctuation.opening_at_end(@speech, is_before_word)
+  max(@speech.size - opening.size, @marks.last()?.offset else 0)
 }
 
 // Punctuation that follows a mark with no words, as in `done [[dim: it]].`, goes back to the word
 // that it ends.
-fn Draft.add_prose(edit self, text: Str) {
+fn Draft.add_prose(edit self, text: Str, is_before_word: Bool) {
   claim @slide.marked() == (old @slide).marked()
 
   edit slide = @slide
-  (closing, rest) =
-    unicode.split_prefix_where(text, c => ".,;:!?…)]”’»\"'".chars.any(each => each == c))
+  closing = punctuation.closing_at_start(text, is_before_word)
   follows_mark = slide.marks.last()?.offset == slide.speech.size
-  ends_word = not closing.is_empty() and rest.get(0) is some(' ' | '\t')
-  if follows_mark and ends_word and last_word_end(slide.speech) is some(word_end) {
+  if follows_mark and not closing.is_empty() and last_word_end(slide.speech) is some(word_end) {
     slide.speech.truncate(word_end)
     slide.speech.add(closing)
     for edit mark in reverse slide.marks {
@@ -166,7 +184,7 @@ fn Draft.add_prose(edit self, text: Str) {
       mark.offset = slide.speech.size
     }
 
-    slide.speech.add(rest)
+    slide.speech.add(text[closing.size..])
   } else {
     slide.speech.add(text)
   }

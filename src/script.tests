@@ -89,6 +89,15 @@ test "closing punctuation isn't stranded between two marks, or in another langua
   expect marked_speech("[[水]]好[[dim: 水]]。") == "|水好。|"
 }
 
+test "a quote or an apostrophe stays on the side that it's written for" {
+  expect marked_speech("de l'[[eau]], l’[[huile]]") == "de l'|eau, l’|huile"
+  expect marked_speech("“好”[[水]]说“[[茶]]”") == "“好”|水说|“茶”"
+  expect marked_speech(`[[a]] "wait—"[[dim: a]] I said`) == `|a "wait—"| I said`
+  expect marked_speech("[[a]] „gut“[[dim: a]], ja") == "|a „gut“,| ja"
+  expect marked_speech("[[a]] dit [[dim: a]]« oui »[[hide: a]] là") == "|a dit |« oui »| là"
+  expect marked_speech(`[[a]] say "[[dim: a]] yes"`) == `|a say |" yes"`
+}
+
 // How languages quote, and what else encloses a word.
 table Pair | opening: Str | closing: Str {
   straight | "\""         | "\""

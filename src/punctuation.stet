@@ -1,0 +1,58 @@
+// Finds the punctuation that belongs to a word, so that a cue needn't come between them.
+import unicode
+
+// A quote may open or close, since languages differ: “this”, „this“, «this» and »this«.
+type Kind = opener | closer | left_quote | right_quote | straight_quote | dash | space | other
+
+const stops = ".,;:!?…。．，、；：！？،؛؟।॥"
+
+fn kind_of(c: Char) -> Kind {
+  match unicode.category(c) {
+    :open_punctuation => :opener
+    :close_punctuation => :closer
+    :initial_punctuation => :left_quote
+    :final_punctuation => :right_quote
+    :dash_punctuation => :dash
+    _ if c is '¿' | '¡' => :opener
+    _ if c is '"' | '\'' => :straight_quote
+    _ if c.is_space() => :space
+    _ if stops.chars.any(stop => stop == c) => :closer
+    else => :other
+  }
+}
+
+fn is_quote(c: Char) -> Bool { kind_of(c) is :left_quote | :right_quote | :straight_quote }
+fn can_open(c: Char) -> Bool { is_quote(c) or kind_of(c) is :opener }
+fn can_close(c: Char) -> Bool { is_quote(c) or kind_of(c) is :closer }
+
+// Whether the text begins with a word, which may have quotes or brackets in front of it.
+pub fn starts_word(text: Str) -> Bool {
+  unicode.split_prefix_where(text, can_open).1.chars.first() is some(c) and kind_of(c) is :other
+}
+
+// Returns the quotes and brackets that open at the end of `text`.
+pub fn opening_at_end(text: Str, is_before_word: Bool) -> Str {
+  (before, run) = unicode.split_suffix_where(text, can_open)
+  previous = before.chars.last() else ' '
+  is_apart = previous.is_space()
+    or (is_before_word and (kind_of(previous) is :dash or previous is ':' | '：'))
+
+  // Where it's less clear, leave out what may end something, as in l'eau and in « French ».
+  match (is_apart, is_before_word) {
+    (true, true) => run
+    (true, false) => unicode.split_prefix_where(run, c => kind_of(c) is :right_quote).1
+    (false, true) =>
+      unicode.split_prefix_where(run, c => kind_of(c) is :right_quote | :straight_quote).1
+    (false, false) => ""
+  }
+}
+
+// Returns the punctuation at the start of `text` that ends the word before it. `is_before_word`
+// says what comes after the text.
+pub fn closing_at_start(text: Str, is_before_word: Bool) -> Str {
+  (run, rest) = unicode.split_prefix_where(text, can_close)
+  ends_word = if rest.chars.first() is some(next) { next.is_space() } else { not is_before_word }
+
+  // French has a space after a quote that opens.
+  if ends_word and run.chars.first() is not some('«' | '‹') { run } else { "" }
+}
