@@ -85,6 +85,11 @@ pub fn play(script: Script) -> Talk {
     every index, slide in script.slides { presents(result.beats, index, slide) }
   }
 
+  // The slides come up in the order that they were written.
+  claim if succeeds {
+    every cue in 1..result.beats.size { result.beats[cue - 1].slide <= result.beats[cue].slide }
+  }
+
   // An advance that stays on a page changes something, and moves nothing.
   claim if succeeds { advances_in_place(result.beats) }
 
@@ -92,6 +97,9 @@ pub fn play(script: Script) -> Talk {
   claim if succeeds {
     every beat in result.beats { beat.screen.lines.size <= script.size.rows }
   }
+
+  // The slides are printed and drawn at the size that they were laid out for.
+  claim if succeeds { result.size == script.size }
 
   var beats = List<Beat>(), idle_lines = List<Int>()
   for index, slide in script.slides {
