@@ -20,6 +20,10 @@ expect_cues crowded 20001
 # Each of that slide's 1,667 parts has the parent, so it's on every screen but the first.
 test "$("$PROGRAM" deck crowded | grep -c '• parent')" = 20001
 
+# A cue that fills its margin still has a space after it.
+seq 100001 | sed 's/.*/# Slide/' > endless
+"$PROGRAM" read endless | grep '^▶ 100000 Slide$' > /dev/null
+
 { echo '[[a mark of'; seq 200000; echo ']]'; } > long
 code=0
 "$PROGRAM" read long 2> err || code=$?
