@@ -33,7 +33,9 @@ pub fn starts_word(text: Str) -> Bool {
 // Returns the quotes and brackets that open at the end of `text`.
 pub fn opening_at_end(text: Str, is_before_word: Bool) -> Str {
   (before, run) = unicode.split_suffix_where(text, can_open)
-  previous = before.chars.last() else ' '
+
+  // Finding the last character walks all of the text, and none has more than 4 bytes.
+  previous = before.last_bytes(4).chars.last() else ' '
   is_apart = previous.is_space()
     or (is_before_word and (kind_of(previous) is :dash or previous is ':' | '：'))
 

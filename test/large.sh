@@ -20,6 +20,10 @@ expect_cues crowded 20001
 # Each of that slide's 1,667 parts has the parent, so it's on every screen but the first.
 test "$("$PROGRAM" deck crowded | grep -c '• parent')" = 20001
 
+# This takes about a second, or many minutes if each mark looks through all the speech before it.
+{ echo '# One slide'; seq 200000 | sed 's/.*/and then I say "[[- point &]]"./'; } > wordy
+timeout 60 "$PROGRAM" read wordy | grep '^▶ 200000 "point 200000"' > /dev/null
+
 # A cue that fills its margin still has a space after it.
 seq 100001 | sed 's/.*/# Slide/' > endless
 "$PROGRAM" read endless | grep '^▶ 100000 Slide$' > /dev/null
