@@ -7,7 +7,17 @@
   doesn't. The step changes nothing on the screen, so it gets no advance and no cue, and a warning
   names its line.
 - Does a parent "move" when it's repeated at the top of a divided slide's next part? Here each part
-  counts as a slide of its own, so it doesn't.
+  counts as a slide of its own, so it doesn't. Without a heading there's no part number, so the
+  audience may see it as a jump.
+- Should `present` ignore keys while it's asking for a larger terminal? Here they still advance. That
+  keeps her in step if she reads on, but she skips a cue if she presses Space to dismiss the message.
+- Should a mark that's nearly an instruction get a warning? Here `[[Dim: a]]`, `[[+dim: a]]`,
+  `[[-a]]` and `[[– a]]` are plain phrases, and are shown as they're written.
+- Should part of a name have to be whole words? Here it needn't, which Chinese relies on, but so
+  `[[hide: art]]` hides "start" if nothing else on the slide has those letters.
+- Should closing punctuation go back to its word even if another word touches it? Here it doesn't,
+  for the sake of `[[dim: a]].NET`. So in `done [[dim: a]].[[b]]`, or in the middle of a Chinese
+  paragraph, the period comes after the cue.
 
 ## Rules that must always hold
 1. My reading copy has exactly one cue for every advance, numbered in order, at the place where I
@@ -23,7 +33,8 @@
   slide without one, so opening remarks are made to a blank screen.
 - `##` and longer runs start a slide just as `#` does. A heading with no phrases is centered.
 - An indented `# ` is a mistake, since it could be a heading or quoted code. `\#` keeps it as prose.
-- Any kind of space will do after `#`, `+`, `-` or a verb, and invisible characters there don't count.
+- Any kind of space will do after `#`, `+`, `-` or a verb. Invisible characters there don't count.
+- A backslash before any ASCII punctuation is dropped, as in Markdown. `\\` gives a backslash.
 - A third bracket at either end of a mark is a mistake, unless its partner is further inside, as in
   `[[a[0]]]`. Written as `\[` or `\]`, it can go on either side.
 - A phrase keeps its rows while it's hidden, so hiding one doesn't make room for another.

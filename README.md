@@ -55,7 +55,7 @@ unreadable file exits with 2, and lost output or a missing terminal with 3.
 
 ## What's proved
 These hold for every script that's accepted:
-- Every heading and phrase that you marked comes up on some screen.
+- Every heading and phrase that you marked comes up on some screen, and the slides come in order.
 - A screen has its slide's heading, some of that slide's phrases with their bullets, and the rule
   and part number under the heading. It has no other words, so your prose stays off it.
 - A heading or a phrase is never shown in part. Apart from spaces, it has just the characters that
@@ -67,8 +67,10 @@ These hold for every script that's accepted:
 - The reading copy's rows have one cue for each screen after the first, numbered in order from 1.
 
 The proofs begin once the script has been split into headings, marks and prose, and they stop at
-those screens and rows. They don't say that a good script is accepted, or at which cue a phrase
-comes up. That no heading or phrase is too wide is checked on every run.
+those screens and rows. So what counts as marked is only tested, and so is printing. They don't say
+that a good script is accepted, that a slide is divided only when it's crowded, which phrase a name
+means, or at which cue a phrase comes up. That no heading or phrase is too wide is checked on every
+run.
 
 ## What's only tested
 Generated talks are compared with a plain model (src/model.tests). They have divided and undivided
@@ -79,5 +81,10 @@ slides, every kind of mark and heading, and punctuation next to the marks. They 
 - that a talk is refused just when something is too tall, or a step hides what it reveals
 - that `present` shows the deck's screen for each cue, after any keys and changes of terminal size
 
-Splitting a script is tested on examples, and on jumbles of markup and awkward Unicode. Finding a
-phrase by its words, the other mistakes and the exit codes are tested on examples.
+Other generated tests check:
+- splitting a script, with jumbles of markup, awkward Unicode, every kind of space, and brackets
+  that touch a mark
+- that quoting all of a phrase finds it, among others that look much like it
+- that the reading copy keeps words apart, and keeps each with its quotes and punctuation
+
+Finding a phrase by part of its words, the other mistakes and the exit codes are tested on examples.
