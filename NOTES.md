@@ -1,23 +1,8 @@
 # Notes
 
 ## Open questions
-- SPEC.md gives no markup. Here a step is marked at the place in the prose where it happens, and
-  not by a number, so that its cue has a place and nothing has to be renumbered after an edit.
-- Should a step turn back to dim or hide a phrase on an earlier part of a divided slide? Here it
-  doesn't. The step changes nothing on the screen, so it gets no advance and no cue, and a warning
-  names its line.
-- Does a parent "move" when it's repeated at the top of a divided slide's next part? Here each part
-  counts as a slide of its own, so it doesn't. Without a heading there's no part number, so the
-  audience may see it as a jump.
-- Should `present` ignore keys while it's asking for a larger terminal? Here they still advance. That
-  keeps her in step if she reads on, but she skips a cue if she presses Space to dismiss the message.
 - Should a mark that's nearly an instruction get a warning? Here `[[Dim: a]]`, `[[+dim: a]]`,
   `[[-a]]` and `[[– a]]` are plain phrases, and are shown as they're written.
-- Should part of a name have to be whole words? Here it needn't, which Chinese relies on, but so
-  `[[hide: art]]` hides "start" if nothing else on the slide has those letters.
-- Should closing punctuation go back to its word even if another word touches it? Here it doesn't,
-  for the sake of `[[dim: a]].NET`. So in `done [[dim: a]].[[b]]`, or in the middle of a Chinese
-  paragraph, the period comes after the cue.
 
 ## Rules that must always hold
 1. My reading copy has exactly one cue for every advance, numbered in order, at the place where I
@@ -29,6 +14,7 @@
 6. My reading copy has all of my words, in order.
 
 ## Other rules
+- A step is marked at the place in the prose where it happens, and never by a number.
 - The talk opens on its first slide, which has no cue. Anything before the first heading goes on a
   slide without one, so opening remarks are made to a blank screen.
 - `##` and longer runs start a slide just as `#` does. A heading with no phrases is centered.
@@ -40,8 +26,11 @@
 - A phrase keeps its rows while it's hidden, so hiding one doesn't make room for another.
 - A divided slide's parts are numbered under its heading, and the advance that reveals a part's first
   phrase also turns to it. A repeated parent is as dim or bright as it was.
+- Each part counts as a slide of its own, even with no heading to number it. So a parent that's
+  repeated at the top of the next part hasn't moved.
 - Joined marks whose phrases fall on several parts take one advance, and one cue, for each part.
 - `show:` turns back to the part that has its phrase, unless the phrase is repeated on this one.
+  `dim:` and `hide:` never turn back.
 - A point that appears brings back a hidden parent, and leaves a dim one dim. `dim:` doesn't bring
   back what's hidden.
 - Any step that leaves the screen as it was gets no cue, and a warning. The exit code is still 0.
@@ -49,14 +38,18 @@
   always gets a cue, even if it looks like the last.
 - A cue goes before an opening quote or bracket that touches its mark. Closing punctuation right
   after a `dim:`, `hide:` or `show:` goes back to the word before, if the paragraph has one and no
-  other word touches it.
+  other word touches it. So in `[[dim: a]].NET`, in `done [[dim: a]].[[b]]` or in the middle of a
+  Chinese paragraph, the period stays after the cue.
 - The reading copy has a space between two phrases that touch, and in `[[flour ]]and`.
 - Hiding a phrase in the step that first reveals it is a mistake.
 - Names in `dim:`, `hide:` and `show:` ignore case, unless a whole phrase has just that spelling. They
   ignore what can't be seen, such as the kind of space. Of two identical phrases, they mean the later.
+- Part of a name needn't be whole words, which Chinese relies on. So `[[hide: art]]` hides "start" if
+  nothing else on the slide has those letters.
 - A point can only nest under a list item, and not under a plain line.
 - A phrase is never divided between parts. One that doesn't fit under its heading and parents is a
   mistake. A word that's wider than a row is split.
-- A size is from 16x4 to 1000x1000. `present` asks for a larger terminal if the slide doesn't fit.
+- A size is from 16x4 to 1000x1000. `present` asks for a larger terminal if the slide doesn't fit,
+  and keys still advance while it asks.
 - A script is UTF-8, with no control characters but tabs and line endings. Only its first mistake is
   reported.
