@@ -20,7 +20,8 @@
 - `##` and longer runs start a slide just as `#` does. A heading with no phrases is centered.
 - An indented `# ` is a mistake, since it could be a heading or quoted code. `\#` keeps it as prose.
 - Any kind of space will do after `#`, `+`, `-` or a verb. Invisible characters there don't count.
-- A backslash before any ASCII punctuation is dropped, as in Markdown. `\\` gives a backslash.
+- A backslash before any ASCII punctuation is dropped, as in Markdown, and so is one before `–`, `—`
+  or `：`. `\\` gives a backslash.
 - A third bracket at either end of a mark is a mistake, unless its partner is further inside, as in
   `[[a[0]]]`. Written as `\[` or `\]`, it can go on either side.
 - A phrase keeps its rows while it's hidden, so hiding one doesn't make room for another.

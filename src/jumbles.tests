@@ -24,6 +24,8 @@ const scraps: List<Text> = [
   "(",
   ".",
   "…",
+  "—",
+  "：",
   "▶ 1",
   "水",
   "👩‍👩‍👧",

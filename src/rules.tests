@@ -128,7 +128,10 @@ test "any jumble is refused with a line, or fits its slides and has its cues" (p
 // Writes text on one line, so that none of it is markup.
 fn escaped(text: Str) -> Text {
   var plain = text.replace("\n", " ")
-  for sign in [`\`, "[", "]", "#", "+", "-", ":"] { plain = plain.replace(sign, `\` + sign) }
+  for sign in [`\`, "[", "]", "#", "+", "-", ":", "—", "："] {
+    plain = plain.replace(sign, `\` + sign)
+  }
+
   plain
 }
 

@@ -31,7 +31,6 @@ type Said = prose | phrase | padded_phrase
 type Lexer { tokens: List<Token> = [], open_mark: OpenMark? = none, said: Said = :prose }
 
 const special = ascii_set(`\[]`)
-const punctuation = ascii_set_where(c => c is '!'..='/' | ':'..='@' | '['..='`' | '{'..='~')
 
 pub fn split(source: [u8]) -> List<Token> {
   var lexer = Lexer {}, line = 0
@@ -221,11 +220,16 @@ fn unescape(raw: Str) -> Text {
   loop {
     text.add(scanner.eat_until('\\'))
     if not scanner.eat(`\`) { return text }
-    if scanner.peek_byte() is some(next) and punctuation.has(next) {
-      text.push_char(Char(next))
+    if scanner.peek() is some(next) and is_escapable(next) {
+      text.push_char(next)
       _ = scanner.next()
     } else {
       text.push('\\')
     }
   }
+}
+
+// ASCII's punctuation, and the dashes and colon that can be typed in place of the markup's own.
+fn is_escapable(c: Char) -> Bool {
+  c is '!'..='/' | ':'..='@' | '['..='`' | '{'..='~' | '–' | '—' | '：'
 }

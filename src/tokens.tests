@@ -34,6 +34,23 @@ test "text that only looks like markup is kept" {
   expect first("[[- dim: lights]]") == :mark(false, :phrase(1, "dim: lights"))
 }
 
+test "a backslash before a long dash or a wide colon is dropped, wherever it stands" {
+  sign = each("–", "—", "：")
+  (typed, shown) = each((`\` + sign, "{sign}"), (`\\` + sign, `\` + sign))
+  expect contents("# {typed} a\n{typed}b[[{typed} c]][[dim: {typed} c]]") == [
+    :heading("{shown} a"),
+    :prose("{shown}b"),
+    :mark(false, :phrase(0, "{shown} c")),
+    :mark(false, :change(:dim, "{shown} c")),
+    :prose(" "),
+    :paragraph_end,
+  ]
+}
+
+test "a backslash is kept before other punctuation that isn't ASCII" {
+  expect first(`\“a\… \− \；`) == :prose(`\“a\… \− \； `)
+}
+
 test "headings of any level, from any editor" {
   expect contents("\u{feff}## One\t two \r\n#\r\n") == [:heading("One two"), :heading("")]
 }
