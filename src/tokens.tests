@@ -91,6 +91,12 @@ test "a no-break space can follow a mark's sign" {
   expect first("[[+\u{a0}-\u{a0}item]]") == :mark(true, :phrase(1, "item"))
 }
 
+test "an invisible character inside a verb or a run of signs doesn't turn it into words" {
+  expect first("[[dim\u{200b}: a]]") == :mark(false, :change(:dim, "a"))
+  expect first("[[-\u{2060}- a]]") == :mark(false, :phrase(2, "a"))
+  expect first("#\u{200e}# A") == :heading("A")
+}
+
 // Something that a speaker can't see. The spaces are a tab and all of Unicode's.
 type Space = Int where 0 <= it < spaces.size
 type Invisible = Int where 0 <= it < invisibles.size
