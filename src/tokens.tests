@@ -117,13 +117,16 @@ test "markup means what it looks like, whatever its spaces are" (
   pattern = each(
     "^#^_A",
     "^##^_",
+    "^#^#^_A",
     "^#^",
     "[[^-^_a]]",
     "[[_--_a]]",
+    "[[_-^-^-_a]]",
     "[[^+^_-_a]]",
-    "[[+_^dim:_a]]",
-    "[[_^hide:_a]]",
-    "[[_^size:_^20x6^_]]",
+    "[[+_^d^i^m^:_a]]",
+    "[[_^h^i^d^e^:_a]]",
+    "[[^s^h^o^w^:a]]",
+    "[[_^s^i^z^e^:_^20x6^_]]",
   )
 
   gap = ([space] + more).map(pick => "{spaces[pick]}").join("")
