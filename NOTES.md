@@ -19,7 +19,8 @@
   slide without one, so opening remarks are made to a blank screen.
 - `##` and longer runs start a slide just as `#` does. A heading with no phrases is centered.
 - An indented `# ` is a mistake, since it could be a heading or quoted code. `\#` keeps it as prose.
-- Any kind of space will do after `#`, `+`, `-` or a verb. Invisible characters there don't count.
+- Any kind of space will do after `#`, `+`, `-` or a verb's colon. Invisible characters don't count
+  there, or inside a verb or a run of signs.
 - A backslash before any ASCII punctuation is dropped, as in Markdown, and so is one before `–`, `—`
   or `：`. `\\` gives a backslash.
 - A third bracket at either end of a mark is a mistake, unless its partner is further inside, as in

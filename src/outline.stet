@@ -1,6 +1,7 @@
 // The phrases of one slide, in the order that they were written, and how they nest.
 import unicode
 import ./mistake { Mistake }
+import ./tokens { without_invisibles }
 
 // `dashes` is 0 for a line of its own, 1 for a list item, and more for a nested point.
 pub data Phrase { line: Int, dashes: Size, text: Text, name: Name, parent: Size? }
@@ -10,12 +11,7 @@ pub data Phrase { line: Int, dashes: Size, text: Text, name: Name, parent: Size?
 pub type Name { spelling: Text, key: Text }
 
 fn Name.new(text: Str) -> Name {
-  var visible = ""
-  for c in text.chars {
-    if not unicode.is_default_ignorable(c) { visible.push_char(c) }
-  }
-
-  spelling = unicode.nfc(unicode.words(visible).join(" "))
+  spelling = unicode.nfc(unicode.words(without_invisibles(text)).join(" "))
   Name { spelling, key: unicode.name_key(spelling) }
 }
 

@@ -161,16 +161,36 @@ fn heading_in(line: Str) -> Str? {
 // Counts the copies of `sign` that make up the first word, and returns the text after them. The
 // count is 0 if the word has anything else in it, as #1 and -5 do.
 fn leading_sign(text: Str, sign: Char) -> (Size, Str) {
-  (run, after) = unicode.split_prefix_where(from_first_visible(text), c => c == sign)
+  (count, after) = split_signs(text, c => c == sign)
   (gap, rest) = split_gap(after)
-  is_word = not run.is_empty() and (not gap.is_empty() or rest.chars.all(is_unseen))
-  if is_word { (run.size, rest) } else { (0, text) }
+  is_word = count > 0 and (not gap.is_empty() or rest.is_empty())
+  if is_word { (count, rest) } else { (0, text) }
+}
+
+// Counts the signs that the text begins with, and returns it from the next character that has a
+// width.
+fn split_signs(text: Str, is_sign: fn(Char) -> Bool) -> (Size, Str) {
+  (run, after) = unicode.split_prefix_where(
+    from_first_visible(text),
+    c => is_sign(c) or unicode.is_default_ignorable(c),
+  )
+
+  (without_invisibles(run).char_count(), after)
 }
 
 // Word processors and keyboards put in other kinds of space, and characters that have no width.
 fn is_unseen(c: Char) -> Bool { c.is_space() or unicode.is_default_ignorable(c) }
 
 fn from_first_visible(text: Str) -> Str { unicode.split_prefix_where(text, is_unseen).1 }
+
+pub fn without_invisibles(text: Str) -> Text {
+  var visible = ""
+  for c in text.chars {
+    if not unicode.is_default_ignorable(c) { visible.push_char(c) }
+  }
+
+  visible
+}
 
 // Splits after the last space that comes before anything visible. So a mark that sets the direction
 // of the first word stays with that word.
@@ -181,7 +201,7 @@ fn split_gap(text: Str) -> (Str, Str) {
 }
 
 fn read_mark(line: Int, raw: Str) -> Content {
-  if from_first_visible(raw).strip_prefix("size:") is some(size) {
+  if from_first_visible(raw).cut(':') is (name, some(size)) and without_invisibles(name) == "size" {
     return :size(read_size(size) else fail Mistake { line, problem: :bad_size })
   }
 
@@ -189,7 +209,7 @@ fn read_mark(line: Int, raw: Str) -> Content {
   is_joined = pluses == 1
   body = if is_joined { after_plus } else { raw }
   if from_first_visible(body).cut(':') is (name, some(words))
-      and Verb.from_name(name) is some(verb) {
+      and Verb.from_name(without_invisibles(name)) is some(verb) {
     return :mark(is_joined, :change(verb, words_of_mark(line, split_gap(words).1)))
   }
 
