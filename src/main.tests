@@ -1,6 +1,8 @@
 // These tests run the real main on a simulated machine.
 import extra/tui
-import server/scenarios { CommandResult, HostProcess, becomes_true, run_command, start_command }
+import server/scenarios {
+  CommandResult, HostProcess, becomes_true, run_command, start_command, write_file,
+}
 import ./author { crowding_moves, write_talk }
 import ./model
 import ./printouts { passages_in, screens_in }
@@ -132,6 +134,38 @@ test "a mistake is reported with its line, and nothing is printed" with scenario
       exit_code: 1,
       stderr: "-:2: this point has no list item one level above it\n",
     }
+  })
+}
+
+// Every command has to refuse the script in the same words, and print nothing. Returns the message.
+fn refusal_of(source: Str, line: Int) -> Text {
+  write_file("talk", source)
+  ran = run_command("read talk")
+  expect ran.exit_code == 1 and ran.stdout == "" and ran.stderr.starts_with("talk:{line}: ")
+  expect run_command("deck talk") == ran and run_command("present talk") == ran
+  ran.stderr
+}
+
+test "a mistyped mark is refused, with how to write it and how to keep it as text" with scenarios {
+  (source, line, markup, escape) = each(
+    (
+      "# Bread\nStart with [[- flour]].\n[[Dim: flour]] Then add [[- water]].\n",
+      3,
+      "[[dim: ",
+      `\:`,
+    ),
+    ("[[Size : 40x10]]\n# Bread\nStart with [[-flour]].\n", 1, "[[size: ", `\:`),
+    ("# Bread\nStart with [[- flour]]\nand [[+- water]].\n", 3, "[[+ - ", `\+`),
+    ("# Bread\nStart with [[- flour]]\nand [[-water]].\n", 3, "[[- ", `\-`),
+    ("# Bread\nStart with [[- flour]],\neither [[– white]]\nor [[– rye]].\n", 3, "[[-- ", `\–`),
+    ("# Bread\nStart with [[- flour]].\n\nAnd then\n[[+dim: flour]] rest.\n", 5, "[[+ dim: ", `\+`),
+    ("[[size: large]]", 1, "[[size: ", `\:`),
+    ("[[show:]]", 1, "[[dim: ", `\:`),
+  )
+
+  with_tool(() => {
+    message = refusal_of(source, line)
+    expect message.contains(markup) and message.contains(escape)
   })
 }
 
