@@ -1,0 +1,103 @@
+// Tries every short run of signs, spaces and words, and checks what's refused as mistyped against
+// the rule in README.md.
+import unicode
+import ./mistake { Mistake }
+import ./tokens { Content }
+
+// How each kind of piece is typed.
+table Typing | name: Str    | space: Str | invisible: Str | letter: Str | other: Str {
+  dim        | "dim"        | " "        | "\u{200b}"     | "a"         | "5"
+  hide       | "hide"       | "\t"       | "\u{ad}"       | "Z"         | "$"
+  show       | "show"       | "\u{a0}"   | "\u{200f}"     | "é"         | ">"
+  size       | "size"       | "\u{202f}" | "\u{2060}"     | "Ж"         | "“"
+  capital    | "Dim"        | "\u{3000}" | "\u{feff}"     | "水"        | "５"
+  shouted    | "HIDE"       | "\u{2003}" | "\u{3164}"     | "ש"         | "−"
+  mixed      | "sHoW"       | "  "       | "\u{fe0f}"     | "क"         | "\u{20e3}"
+  split      | "Si\u{ad}zE" | "\u{1680}" | "\u{2067}"     | "한"        | "🙂"
+}
+
+// Returns every text of up to `length` pieces.
+fn texts_of(pieces: [Str], length: Int) -> List<Text> {
+  if length == 0 { return [""] }
+  var texts: List<Text> = [""]
+  for rest in texts_of(pieces, length - 1) {
+    for piece in pieces { texts.push(piece + rest) }
+  }
+
+  texts
+}
+
+// What the speaker sees of a text, with every space as a plain one.
+fn look_of(text: Str) -> Text {
+  visible = text.chars.filter(c => not unicode.is_default_ignorable(c))
+  visible.map(c => if c.is_space() { " " } else { "{c}" }).join("")
+}
+
+fn words_of(text: Str) -> Text { look_of(text).words().list().join(" ") }
+
+// Returns the script's tokens, or none if it's refused, which has to be at its second line.
+fn read(source: Str) -> List<Content>? {
+  found = tokens.split(source) catch Mistake(mistake) {
+    expect mistake.line == 2
+    return none
+  }
+
+  found.map(token => token.content)
+}
+
+// Whether one backslash, put somewhere in the text, makes `is_kept` true of it.
+fn can_be_escaped(text: Str, is_kept: fn(Str) -> Bool) -> Bool {
+  unicode.char_indices(text).any(((at, _)) => is_kept(text[..at] + `\` + text[at..]))
+}
+
+// Returns the words of a mark that's a plain line, which is joined or not as `join` says.
+fn line_in(join: Str, body: Str) -> Text? {
+  [_, :mark(is_joined, :phrase(0, text)), ..] = try read("x\n[[{join}{body}]]") else return none
+  if is_joined == not join.is_empty() { words_of(text) } else { none }
+}
+
+type Reading = markup | mistyped | words
+
+// `body` is the look of a mark, without its outer spaces or its joining plus.
+fn reading_of(body: Str) -> Reading {
+  if ["dim:", "hide:", "show:"].any(verb => body.starts_with(verb)) { return :markup }
+  if body.cut(' ').0.chars.all(c => c == '-') { return :markup }
+
+  for name in ["dim", "hide", "show", "size"] {
+    if body.lower_ascii().strip_prefix(name) is some(rest)
+        and rest.trim().chars.first() is some(':' | '：') {
+      return :mistyped
+    }
+  }
+
+  chars = body.char_list()
+  signs = chars.find_where(c => c is not '+' | '-' | '–' | '—') else return :words
+  if signs > 0 and (chars[signs] == ' ' or unicode.is_letter(chars[signs])) { return :mistyped }
+  :words
+}
+
+test "a mark is refused just when it's mistyped, and then a backslash keeps its words" {
+  (typing, is_joined) = (each(Typing.all), each(false, true))
+  join = if is_joined { "+{typing.space}" } else { "" }
+  pieces: List<Str> = ["+", "-", "–", "—", ":", "："]
+    + [typing.name, typing.space, typing.invisible, typing.letter, typing.other]
+
+  for body in texts_of(pieces, 4) {
+    look = words_of(body)
+    if not is_joined and look.cut(' ').0 == "+" { continue }  // This is tried as a joined mark.
+
+    match reading_of(look) {
+      :words => expect line_in(join, body) == look
+      :markup => {
+        // Markup is only refused for having no words.
+        has_words = look.contains(" ") or (look.cut(':').1 is some(words) and words != "")
+        expect line_in(join, body) is none
+        expect (read("x\n[[{join}{body}]]") is not none) == has_words
+      }
+      :mistyped => {
+        expect read("x\n[[{join}{body}]]") is none
+        expect can_be_escaped(body, escaped => line_in(join, escaped) == look)
+      }
+    }
+  }
+}
