@@ -1,9 +1,5 @@
 # Notes
 
-## Open questions
-- Should a mark that's nearly an instruction get a warning? Here `[[Dim: a]]`, `[[+dim: a]]`,
-  `[[-a]]` and `[[– a]]` are plain phrases, and are shown as they're written.
-
 ## Rules that must always hold
 1. My reading copy has exactly one cue for every advance, numbered in order, at the place where I
    marked it.
@@ -12,6 +8,9 @@
 4. Prose that I didn't mark never reaches the screen.
 5. Every phrase that I marked is shown whole, inside the slide. If it can't be, I'm told so.
 6. My reading copy has all of my words, in order.
+7. A mark that's mistyped in one of the ways that README.md lists is never taken silently as words.
+8. Any words that are refused in that way can still be shown or said, by adding a backslash that
+   appears nowhere in the output.
 
 ## Other rules
 - A step is marked at the place in the prose where it happens, and never by a number.

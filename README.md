@@ -53,6 +53,26 @@ and otherwise it's repeated above them.
 A mistake in the script is reported with its line, and exits with 1. A wrong command line or an
 unreadable file exits with 2, and lost output or a missing terminal with 3.
 
+## Mistyped markup
+Some slips could as well be plain words, so they're refused as mistakes, and nothing is guessed.
+
+Take a mark's text, without the spaces at its ends or one joining `+` and its space. Unless it's a
+well-formed instruction or list item, it's a mistake if it begins with either of these:
+- `dim`, `hide`, `show` or `size` in any mix of capitals, then any spaces or none, then `:` or `：`,
+  as in `[[Dim: flour]]`. A size can't be joined, so `[[+ size: 40x10]]` is one too.
+- a run of one or more of `+`, `-`, `–` and `—`, and then a letter or a space, as in `[[-water]]`,
+  `[[+dim: flour]]` and `[[– white]]`
+
+A letter is one of any alphabet, Chinese included. Any kind of space counts as a space, and invisible
+characters don't count.
+
+To keep such words as text, put a backslash before the colon or the first sign. It appears nowhere in
+the output: `[[Show\: Hamlet]]`, `[[\--verbose]]`, `[[+ \— Mark Twain]]`.
+
+`[[-5 degrees]]`, `[[+1]]`, `[[-$61,000]]` and `[[Showtime: 8]]` are plain words, and so is whatever
+follows a list item's dashes and space, as in `[[- Show: Hamlet]]`. Other slips, such as
+`[[dimm: flour]]`, are still shown as typed.
+
 ## What's proved
 These hold for every script that's accepted:
 - Every heading and phrase that you marked comes up on some screen, and the slides come in order.

@@ -210,11 +210,35 @@ fn read_mark(line: Int, raw: Str) -> Content {
   body = if is_joined { after_plus } else { raw }
   if from_first_visible(body).cut(':') is (name, some(words))
       and Verb.from_name(without_invisibles(name)) is some(verb) {
-    return :mark(is_joined, :change(verb, words_of_mark(line, split_gap(words).1)))
+    if words.chars.all(is_unseen) { fail Mistake { line, problem: :empty_instruction } }
+    return :mark(is_joined, :change(verb, tidy(split_gap(words).1)))
   }
 
   (dashes, text) = leading_sign(body, '-')
+  if dashes == 0 {
+    // These could be slips or plain words, so neither is guessed.
+    if resembles_instruction(body) { fail Mistake { line, problem: :mistyped_instruction } }
+    if resembles_signs(body) { fail Mistake { line, problem: :mistyped_signs } }
+  }
+
   :mark(is_joined, :phrase(dashes, words_of_mark(line, text)))
+}
+
+// Whether the text begins as `Dim:`, `size :` and `hide：` do.
+fn resembles_instruction(text: Str) -> Bool {
+  (before, from_colon) = unicode.split_prefix_where(text, c => c is not ':' | '：')
+  if from_colon.is_empty() { return false }
+  name = unicode.trim(without_invisibles(before)).lower_ascii()
+  name == "size" or Verb.from_name(name) is not none
+}
+
+// Whether the text begins as `-water`, `+- water` and `– white` do, and not as `-5` or a lone dash.
+fn resembles_signs(text: Str) -> Bool {
+  (count, after) = split_signs(text, c => c is '+' | '-' | '–' | '—')
+  count > 0
+    and not after.chars.all(is_unseen)
+    and after.chars.first() is some(next)
+    and (next.is_space() or unicode.is_letter(next))
 }
 
 fn read_size(text: Str) -> SlideSize? {

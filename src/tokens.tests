@@ -1,3 +1,5 @@
+import ./mistake { Problem }
+
 fn contents(source: Str) -> List<Content> { split(source).map(token => token.content) }
 fn first(source: Str) -> Content { contents(source)[0] }
 
@@ -28,7 +30,7 @@ test "text that only looks like markup is kept" {
   expect first("#\u{fe0f}\u{20e3} key") == :prose("#\u{fe0f}\u{20e3} key ")
   expect first("[[the\n  # of loaves]]") == :mark(false, :phrase(0, "the # of loaves"))
   expect first("[[-5 or +5]]") == :mark(false, :phrase(0, "-5 or +5"))
-  expect first("[[++ i]]") == :mark(false, :phrase(0, "++ i"))
+  expect first(`[[\++ i]]`) == :mark(false, :phrase(0, "++ i"))
   expect first("[[a[0]]]") == :mark(false, :phrase(0, "a[0]"))
   expect first(`[[dim\: lights]]`) == :mark(false, :phrase(0, "dim: lights"))
   expect first("[[- dim: lights]]") == :mark(false, :phrase(1, "dim: lights"))
@@ -72,8 +74,34 @@ test "other mistakes" {
 }
 
 test "a mark needs words" {
-  inside = each("", " ", "-", "+", "+ -- ", "dim:", "\u{200b}")
+  inside = each("", " ", "-", "+", "+ -- ", "\u{200b}")
   expect split("[[{inside}]]") fails Mistake { line: 1, problem: :empty_mark }
+}
+
+test "an instruction needs a name" {
+  inside = each("dim:", "+ show: \u{200b}")
+  expect split("[[{inside}]]") fails Mistake { line: 1, problem: :empty_instruction }
+}
+
+test "a mistyped mark is refused at the line where it opens" {
+  (inside, problem) = each(
+    ("\n Dim\n: a", Problem.mistyped_instruction),
+    ("+ size: 40x10", Problem.mistyped_instruction),
+    ("+\n–\na", Problem.mistyped_signs),
+    ("++ i", Problem.mistyped_signs),
+  )
+
+  expect split("one\n[[{inside}]]") fails Mistake { line: 2, problem }
+}
+
+test "what follows a list item's dashes and space is never mistyped" {
+  words = each("Show: Hamlet", "size: 40x10", "--verbose", "— Mark Twain", "+ a")
+  expect first("[[- {words}]]") == :mark(false, :phrase(1, words))
+}
+
+test "other slips are shown as typed" {
+  words = each("dimm: flour", "dim flour", "Showtime: 8", "-5 degrees", "+1", "-$61,000", "--> a")
+  expect first("[[{words}]]") == :mark(false, :phrase(0, words))
 }
 
 test "a heading isn't lost to a space that's stray or of another kind" {
