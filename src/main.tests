@@ -169,6 +169,14 @@ test "a mistyped mark is refused, with how to write it and how to keep it as tex
   })
 }
 
+test "a mistyped heading is refused, with how to write it and how to keep it as text"
+    with scenarios {
+  with_tool(() => {
+    message = refusal_of("# Bread\nStart with [[- flour]].\n\n#Baking\nUse [[- a hot oven]].\n", 4)
+    expect message.contains("# Heading") and message.contains(`\#`)
+  })
+}
+
 test "a step without a cue is only a warning" with scenarios {
   with_tool(() => {
     ran = run_command("deck -", input: "[[a]]\n[[show: a]]")
