@@ -101,3 +101,34 @@ test "a mark is refused just when it's mistyped, and then a backslash keeps its 
     }
   }
 }
+
+// Returns the words of a line that's nothing but prose.
+fn prose_in(line: Str) -> Text? {
+  [_, :prose(text), :paragraph_end] = try read("x\n{line}") else return none
+  words_of(text)
+}
+
+test "a line is refused just when its heading is mistyped, and then a backslash keeps its words" {
+  typing = each(Typing.all)
+  for line in texts_of(["#", typing.space, typing.invisible, typing.letter, typing.other], 5) {
+    (look, words) = (look_of(line), words_of(line))
+    if words == "" { continue }
+
+    after_hashes = look.chars.first_where(c => c != '#')
+    is_heading = words.cut(' ').0.chars.all(c => c == '#')
+    is_mistake = (is_heading and look.starts_with(" "))
+      or (look.starts_with("#") and after_hashes is some(next) and unicode.is_letter(next))
+
+    if is_mistake {
+      expect read("x\n{line}") is none
+      expect can_be_escaped(line, escaped => prose_in(escaped) == words)
+    } else if is_heading {
+      expect read("x\n{line}") is some([_, :paragraph_end, :heading(_)])
+    } else {
+      expect prose_in(line) == words
+    }
+
+    // Inside a mark, only a well-formed heading is more than words.
+    if not is_heading { expect line_in("", "a\n{line}") == "a {words}" }
+  }
+}
