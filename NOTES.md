@@ -8,7 +8,8 @@
 4. Prose that I didn't mark never reaches the screen.
 5. Every phrase that I marked is shown whole, inside the slide. If it can't be, I'm told so.
 6. My reading copy has all of my words, in order.
-7. A mark that's mistyped in one of the ways that README.md lists is never taken silently as words.
+7. A mark or heading that's mistyped in one of the ways that README.md lists is never taken silently
+   as words.
 8. Any words that are refused in that way can still be shown or said, by adding a backslash that
    appears nowhere in the output.
 

@@ -63,15 +63,18 @@ well-formed instruction or list item, it's a mistake if it begins with either of
 - a run of one or more of `+`, `-`, `–` and `—`, and then a letter or a space, as in `[[-water]]`,
   `[[+dim: flour]]` and `[[– white]]`
 
+An unindented line outside a mark is a mistake if it begins with one or more `#` and then a letter,
+as in `#Baking`.
+
 A letter is one of any alphabet, Chinese included. Any kind of space counts as a space, and invisible
 characters don't count.
 
 To keep such words as text, put a backslash before the colon or the first sign. It appears nowhere in
-the output: `[[Show\: Hamlet]]`, `[[\--verbose]]`, `[[+ \— Mark Twain]]`.
+the output: `[[Show\: Hamlet]]`, `[[\--verbose]]`, `[[+ \— Mark Twain]]`, `\#baking`.
 
-`[[-5 degrees]]`, `[[+1]]`, `[[-$61,000]]` and `[[Showtime: 8]]` are plain words, and so is whatever
-follows a list item's dashes and space, as in `[[- Show: Hamlet]]`. Other slips, such as
-`[[dimm: flour]]`, are still shown as typed.
+`[[-5 degrees]]`, `[[+1]]`, `[[-$61,000]]`, `[[Showtime: 8]]` and a line that begins `#1` are plain
+words. So is whatever follows a list item's dashes and space, as in `[[- Show: Hamlet]]`. Other
+slips, such as `[[dimm: flour]]`, are still shown as typed.
 
 ## What's proved
 These hold for every script that's accepted:

@@ -9,6 +9,7 @@ pub table Problem      | message: Str {
   unopened_mark        | `this ]] has no [[ before it. To keep it as text, write \]\]`
   loose_bracket        | `a third bracket could be inside this mark or outside it. Write it as \[ or \]`
   indented_heading     | `a heading's # has to begin its line. To keep this one as text, write \#`
+  mistyped_heading     | `a heading needs a space after its #, as in # Heading. To keep this one as text, write \#`
   mark_in_heading      | "a heading is shown whole, so it can't have a mark in it"
   empty_mark           | "this mark has no words in it"
   empty_instruction    | `this mark has no words in it. Name a phrase, as in [[dim: words]]. To keep it as text, write \:`

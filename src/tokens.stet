@@ -55,6 +55,8 @@ fn Lexer.add_line(edit self, line: Int, text: Str) {
     if not indent.is_empty() { fail Mistake { line, problem: :indented_heading } }
     if has_brackets(raw) { fail Mistake { line, problem: :mark_in_heading } }
     @tokens.push(Token { line, content: :heading(tidy(raw)) })
+  } else if indent.is_empty() and @open_mark is none and resembles_heading(text) {
+    fail Mistake { line, problem: :mistyped_heading }
   } else if unicode.trim(text).is_empty() {
     @end_paragraph(line)
   } else {
@@ -156,6 +158,12 @@ fn is_control(c: Char) -> Bool {
 fn heading_in(line: Str) -> Str? {
   (hashes, rest) = leading_sign(line, '#')
   if hashes > 0 { rest } else { none }
+}
+
+// Whether the line begins as #Baking does, which could as well be a hashtag, and not as #1 does.
+fn resembles_heading(line: Str) -> Bool {
+  (hashes, after) = split_signs(line, c => c == '#')
+  hashes > 0 and after.chars.first() is some(next) and unicode.is_letter(next)
 }
 
 // Counts the copies of `sign` that make up the first word, and returns the text after them. The
