@@ -90,10 +90,10 @@ These hold for every script that's accepted:
 - The reading copy's rows have one cue for each screen after the first, numbered in order from 1.
 
 The proofs begin once the script has been split into headings, marks and prose, and they stop at
-those screens and rows. So what counts as marked is only tested, and so is printing. They don't say
-that a good script is accepted, that a slide is divided only when it's crowded, which phrase a name
-means, or at which cue a phrase comes up. That no heading or phrase is too wide is checked on every
-run.
+those screens and rows. So what counts as marked or as mistyped is only tested, and so is printing.
+They don't say that a good script is accepted, that a slide is divided only when it's crowded, which
+phrase a name means, or at which cue a phrase comes up. That no heading or phrase is too wide is
+checked on every run.
 
 ## What's only tested
 Generated talks are compared with a plain model (src/model.tests). They have divided and undivided
@@ -107,6 +107,8 @@ slides, every kind of mark and heading, and punctuation next to the marks. They 
 Other generated tests check:
 - splitting a script, with jumbles of markup, awkward Unicode, every kind of space, and brackets
   that touch a mark
+- that a mark or a line is refused just when it's mistyped, and that one backslash then keeps its
+  words, for every short run of signs, verbs, spaces and letters of several alphabets
 - that quoting all of a phrase finds it, among others that look much like it
 - that the reading copy keeps words apart, and keeps each with its quotes and punctuation
 

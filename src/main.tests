@@ -177,6 +177,60 @@ test "a mistyped heading is refused, with how to write it and how to keep it as 
   })
 }
 
+test "words that a backslash keeps as text are said without it" with scenarios {
+  source = """
+    # Tonight
+    The bill says [[Show\\: Hamlet]], and I ran it with [[\\--verbose]].
+    \\#baking is our tag. [[Write drunk]] [[+ \\— Nobody]]
+
+    """
+  expected = """
+            Tonight
+            ═══════
+
+            The bill says
+    ▶ 1     Show: Hamlet, and I ran it with
+    ▶ 2     --verbose. #baking is our tag.
+    ▶ 3     Write drunk — Nobody
+
+    """
+  with_tool(() => {
+    expect run_command("read -", input: source) == CommandResult { stdout: expected }
+    shown = run_command("deck -", input: source).stdout
+    expect ["│  Show: Hamlet ", "│  --verbose ", "│  — Nobody "].all(row => shown.contains(row))
+  })
+}
+
+test "words that only begin a little like markup need no backslash" with scenarios {
+  source = """
+    [[size: 24x12]]
+    # Tonight
+    [[+ -5 degrees]] outside, [[+ -$61,000]] in the bank, and our
+    #1 problem is [[+ Showtime: 8]] for [[+ - Show: Hamlet]].
+
+    """
+  expected = """
+    ┌─ start ────────────────────┐
+    │  Tonight                   │
+    │  ────────────────────────  │
+    │                            │
+    │  -5 degrees                │
+    │                            │
+    │  -$61,000                  │
+    │                            │
+    │  Showtime: 8               │
+    │                            │
+    │  • Show: Hamlet            │
+    │                            │
+    │                            │
+    └────────────────────────────┘
+
+    """
+  with_tool(() => {
+    expect run_command("deck -", input: source) == CommandResult { stdout: expected }
+  })
+}
+
 test "a step without a cue is only a warning" with scenarios {
   with_tool(() => {
     ran = run_command("deck -", input: "[[a]]\n[[show: a]]")
