@@ -53,5 +53,5 @@
   mistake. A word that's wider than a row is split.
 - A size is from 16x4 to 1000x1000. `present` asks for a larger terminal if the slide doesn't fit,
   and keys still advance while it asks.
-- A script is UTF-8, with no control characters but tabs and line endings. Only its first mistake is
-  reported.
+- A script is UTF-8, with no control characters but tabs and line endings. Only one mistake is
+  reported. One in how the markup is typed comes before one in what it means, such as an unknown name.
