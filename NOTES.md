@@ -1,5 +1,12 @@
 # Notes
 
+## Open questions
+- Is a joined mark's place that of the step it joins? "No phrase reaches the screen before the place
+  where I marked it" is read that way, since `+` asks for the earlier advance, even across `under:`.
+- Should `[[dim: a]] [[+ - b]]` take two advances if b is on another part? "Joined marks take another
+  advance each time they change part" could mean so. It takes one, as it did before: another is added
+  only once the step has shown something on the part that it's leaving.
+
 ## Rules that must always hold
 1. My reading copy has exactly one cue for every advance, numbered in order, at the place where I
    marked it.
@@ -12,6 +19,11 @@
    as words.
 8. Any words that are refused in that way can still be shown or said, by adding a backslash that
    appears nowhere in the output.
+9. No phrase reaches the screen before the place where I marked it, or the step that I joined it to.
+10. My copy never has me say the words of a `put:`. Taking out the notes leaves exactly the plain
+    copy.
+11. Going back changes only when things appear: each phrase has the same part and rows as if I had
+    written the slide from top to bottom.
 
 ## Other rules
 - A step is marked at the place in the prose where it happens, and never by a number.
@@ -23,29 +35,37 @@
   there, or inside a verb or a run of signs.
 - A backslash before any ASCII punctuation is dropped, as in Markdown, and so is one before `–`, `—`
   or `：`. `\\` gives a backslash.
+- `[[put: +]]` is a mistake, as `[[+]]` is. `[[put: \+]]` shows the sign.
 - A third bracket at either end of a mark is a mistake, unless its partner is further inside, as in
   `[[a[0]]]`. Written as `\[` or `\]`, it can go on either side.
 - A phrase keeps its rows while it's hidden, so hiding one doesn't make room for another.
-- A divided slide's parts are numbered under its heading, and the advance that reveals a part's first
-  phrase also turns to it. A repeated parent is as dim or bright as it was.
+- A divided slide's parts are numbered under its heading. A new phrase turns to the first part that
+  has it, even backward, and even if it's repeated on this one. Phrases there, repeated parents too,
+  are as dim, bright or hidden as I left them.
 - Each part counts as a slide of its own, even with no heading to number it. So a parent that's
   repeated at the top of the next part hasn't moved.
-- Joined marks whose phrases fall on several parts take one advance, and one cue, for each part.
-- `show:` turns back to the part that has its phrase, unless the phrase is repeated on this one.
-  `dim:` and `hide:` never turn back.
+- Joined marks that show phrases take another advance, and another cue, each time they change part.
+  Each note goes with the advance in which its mark is carried out.
+- `show:` turns to the first part that has its phrase, unless the phrase is repeated on this one.
+  `dim:`, `hide:` and `under:` never turn.
+- `under:` is no advance and has no cue, note or warning, with or without `+`. A joined mark after it
+  joins the step before it.
+- An `under:` whose point never comes, because the script ends, is a mistake too.
+- Names, `dim:`, `hide:` and `show:` reach only the phrases marked so far.
 - A point that appears brings back a hidden parent, and leaves a dim one dim. `dim:` doesn't bring
   back what's hidden.
 - Any step that leaves the screen as it was gets no cue, and a warning. The exit code is still 0.
   What it dimmed or hid on another part stays so, if `show:` turns back there. A new slide or part
   always gets a cue, even if it looks like the last.
 - A cue goes before an opening quote or bracket that touches its mark. Closing punctuation right
-  after a `dim:`, `hide:` or `show:` goes back to the word before, if the paragraph has one and no
-  other word touches it. So in `[[dim: a]].NET`, in `done [[dim: a]].[[b]]` or in the middle of a
-  Chinese paragraph, the period stays after the cue.
+  after a `put:`, `under:`, `dim:`, `hide:` or `show:` goes back to the word before, if the paragraph
+  has one and no other word touches it. So in `[[dim: a]].NET`, in `done [[dim: a]].[[b]]` or in the
+  middle of a Chinese paragraph, the period stays after the cue.
 - The reading copy has a space between two phrases that touch, and in `[[flour ]]and`.
 - Hiding a phrase in the step that first reveals it is a mistake.
-- Names in `dim:`, `hide:` and `show:` ignore case, unless a whole phrase has just that spelling. They
-  ignore what can't be seen, such as the kind of space. Of two identical phrases, they mean the later.
+- Names in `under:`, `dim:`, `hide:` and `show:` ignore case, unless a whole phrase has just that
+  spelling. They ignore what can't be seen, such as the kind of space. Of two identical phrases, they
+  mean the later in the script, wherever it is on the slide.
 - Part of a name needn't be whole words, which Chinese relies on. So `[[hide: art]]` hides "start" if
   nothing else on the slide has those letters.
 - A point can only nest under a list item, and not under a plain line.
