@@ -14,6 +14,7 @@ pub table Title | word_count: Int {
 pub type Action =
   | heading(Title)
   | phrase(is_joined: Bool, dashes: Small, length: Small)
+  | put(is_joined: Bool, dashes: Small, length: Small, opens_word: Bool)
   | change(verb: Verb, is_joined: Bool, back: u8, opens_word: Bool)
 
 // What separates an action from the one before it.
@@ -35,7 +36,7 @@ pub data Move { gap: Gap, action: Action, punctuation: Punctuation }
 
 // Every word of a generated phrase is unique, so it can be found in the output. `parent` is a
 // position on the same slide.
-pub data Phrase { words: List<Text>, dashes: Int, parent: Int?, is_joined: Bool }
+pub data Phrase { words: List<Text>, dashes: Int, parent: Int?, is_joined: Bool, is_said: Bool }
 
 // Where a mark or a heading stands: its line in the script, and how many words are spoken before
 // it.
@@ -72,6 +73,8 @@ pub fn write_talk(columns: Int, rows: Int, moves: [Move]) -> Author {
     match move.action {
       :heading(title) => author.add_heading(title)
       :phrase(is_joined, dashes, length) => author.add_phrase(is_joined, dashes, length, around)
+      :put(is_joined, dashes, length, opens_word) =>
+        author.add_put(is_joined, dashes, length, around, opens_word)
       :change(verb, is_joined, back, opens_word) =>
         author.add_change(verb, is_joined, back, around, opens_word)
     }
@@ -92,6 +95,7 @@ pub fn crowding_moves(seed: u64) -> List<Move> {
       0 => :heading(pick(edit rng, Title.all))
       1..=14 => :change(pick(edit rng, Verb.all), is_joined, back, rng.chance(0.3))
       15..=19 => :phrase(is_joined, rng.below(2), rng.below(4))
+      20..=22 => :put(is_joined, rng.below(4), rng.below(4), rng.chance(0.3))
       else => :phrase(is_joined, 2 + rng.below(2), rng.below(4))
     }
 
@@ -154,13 +158,34 @@ fn Author.add_mark(edit self, is_joined: Bool, verb: Verb, target: Int, inside: 
   if not is_joined { @unseen.clear() }
 }
 
-fn Author.add_phrase(
+fn Author.add_phrase(edit self, is_joined: Bool, dashes: Int, length: Int, around: Punctuation) {
+  @source.add(around.opening)
+  words = @mark_phrase(is_joined, dashes, length, is_said: true)
+  @source.add(around.closing)
+  @say("{around.opening}{words.join(" ")}{around.closing}")
+}
+
+fn Author.add_put(
+  edit self,
+  is_joined: Bool,
+  dashes: Int,
+  length: Int,
+  around: Punctuation,
+  opens_word: Bool,
+) {
+  if opens_word { @source.add(around.opening) }
+  _ = @mark_phrase(is_joined, dashes, length, is_said: false)
+  @close_silent_mark(around, opens_word)
+}
+
+// Returns the new phrase's words.
+fn Author.mark_phrase(
   edit self,
   is_joined: Bool,
   wanted_dashes: Int,
   length: Int,
-  around: Punctuation,
-) {
+  is_said: Bool,
+) -> List<Text> {
   @open_talk()
   phrases = @slide().phrases
   dashes = min(wanted_dashes, (phrases.last()?.dashes else 0) + 1)
@@ -172,16 +197,13 @@ fn Author.add_phrase(
 
   number = @slides.sum(slide => slide.phrases.size)
   words = List.filled_by(length + 1, at => "w{number}x{at}")
-  @source.add(around.opening)
-  @add_mark(is_joined, :show, phrases.size, "{"-".repeat(dashes)} {words.join(" ")}")
-  @source.add(around.closing)
-  @say("{around.opening}{words.join(" ")}{around.closing}")
+  inside = "{if is_said { "" } else { "put: " }}{"-".repeat(dashes)} {words.join(" ")}"
+  @add_mark(is_joined, :show, phrases.size, inside)
   @unseen.push(phrases.size)
-  @slide().phrases.push(Phrase { words, dashes, parent, is_joined })
+  @slide().phrases.push(Phrase { words, dashes, parent, is_joined, is_said })
+  words
 }
 
-// This mark has no words of its own, so its punctuation belongs to a new word after it if it
-// `opens_word`, and otherwise to the word before it, if the paragraph has one.
 fn Author.add_change(
   edit self,
   verb: Verb,
@@ -200,6 +222,12 @@ fn Author.add_change(
 
   if opens_word { @source.add(around.opening) }
   @add_mark(is_joined and not is_mistake, verb, target, inside)
+  @close_silent_mark(around, opens_word)
+}
+
+// Nothing is said for this mark, so its punctuation belongs to a new word after it if it
+// `opens_word`, and otherwise to the word before it, if the paragraph has one.
+fn Author.close_silent_mark(edit self, around: Punctuation, opens_word: Bool) {
   if opens_word {
     @source.add("secret{around.closing}")
     @say("{around.opening}secret{around.closing}")

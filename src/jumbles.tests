@@ -10,6 +10,8 @@ const scraps: List<Text> = [
   "[[-- 水]]",
   "[[+ ",
   "[[- ",
+  "[[put: ",
+  "[[put: -- a]]",
   "[[dim: a]]",
   "[[+ hide: a]]",
   "[[show: a]]",

@@ -13,6 +13,7 @@ pub table Problem      | message: Str {
   mark_in_heading      | "a heading is shown whole, so it can't have a mark in it"
   empty_mark           | "this mark has no words in it"
   empty_instruction    | `this mark has no words in it. Name a phrase, as in [[dim: words]]. To keep it as text, write \:`
+  empty_put            | `this mark has no words in it. Give a line or a list item, as in [[put: words]]. To keep it as text, write \:`
   mistyped_instruction | `an instruction is in lower case with a plain colon right after it, as in [[dim: words]] or [[size: 60x16]], and a size can't be joined. To keep this as text, put a backslash before its colon: \: or \：`
   mistyped_signs       | `a list item begins with plain hyphens and a space, and a joined mark with one + and a space, as in [[- words]], [[-- words]], [[+ - words]] or [[+ dim: words]]. To keep this as text, put a backslash before the sign that begins the words: \+, \-, \– or \—`
   no_parent            | "this point has no list item one level above it"

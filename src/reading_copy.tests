@@ -55,8 +55,9 @@ table Saying    | before: Str | after: Str {
 
 test "each word is read by itself, wherever its spaces fall" (sayings: List<(Saying, Bool)>) {
   var source = "[[first]]", words: List<Text> = ["first"], has_space = false
-  for (saying, dims) in sayings {
-    if dims { source.add("[[+ dim: first]]") }
+  silent = each("[[+ dim: first]]", "[[+ put: unsaid ]]")
+  for (saying, follows_silent_mark) in sayings {
+    if follows_silent_mark { source.add(silent) }
     word = "w{words.size}"
     source.add(if saying is :prose and has_space { "" } else { saying.before })
     source.add("{word}{saying.after}")

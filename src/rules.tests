@@ -75,8 +75,14 @@ fn check_rules(author: Author) {
   expect passages.flat_map(words => words) == author.spoken
 
   // A phrase comes up at the last cue before she says it, which is next to it unless it's joined.
+  // One that's put comes up too, and she never says it.
   for phrase in author.slides.flat_map(slide => slide.phrases) {
     cue = screens.find_where(screen => screen.places.has(phrase.words[0])) else panic("never shown")
+    if not phrase.is_said {
+      expect not passages.any(words => words.any(word => word.contains(phrase.words[0])))
+      continue
+    }
+
     said = passages[cue].map(word => word.chars.filter(c => c.is_digit() or c is 'a'..='z'))
     first = phrase.words[0].char_list()
     expect said.has(first) and (phrase.is_joined or said[0] == first)

@@ -70,8 +70,15 @@ spec fn Slide.marked(self) -> [Marked] {
 spec fn marked_by(token: Token) -> [Marked] {
   match token.content {
     :heading(text) if text != "" => [:heading(text)]
-    :mark(_, :phrase(dashes, text)) => [:phrase(dashes, text)]
+    :mark(_, instruction) => phrases_in(instruction)
     else => []
+  }
+}
+
+spec fn phrases_in(instruction: Instruction) -> [Marked] {
+  match instruction {
+    :phrase(dashes, text) | :put(dashes, text) => [:phrase(dashes, text)]
+    :change(_, _) => []
   }
 }
 
@@ -118,7 +125,7 @@ fn latest(edit drafts: List<Draft>) -> edit Draft {
 fn starts_word(ahead: [Token]) -> Bool {
   for token in ahead {
     match token.content {
-      :mark(_, :change(_, _)) => {}
+      :mark(_, :put(_, _) | :change(_, _)) => {}
       :mark(_, :phrase(_, _)) => return true
       :prose(text) => return punctuation.starts_word(text)
       :size(_) | :heading(_) | :paragraph_end => return false
@@ -136,19 +143,17 @@ fn Draft.add_mark(
   is_before_word: Bool,
 ) {
   claim if succeeds {
-    @slide.marked()
-      == (old @slide).marked()
-        + if instruction is :phrase(dashes, text) { [Marked.phrase(dashes, text)] } else { [] }
+    @slide.marked() == (old @slide).marked() + phrases_in(instruction)
   }
 
   edit slide = @slide
   step_start = if is_joined { @step_start } else { slide.outline.phrases.size }
   offset = slide.next_mark_offset(is_before_word)
   match instruction {
-    :phrase(dashes, text) => {
+    :phrase(dashes, text) | :put(dashes, text) => {
       first = slide.outline.add(line, dashes, text)
       slide.marks.push(Mark { line, offset, is_joined, verb: :show, first, end: first + 1 })
-      slide.speech.add(text)
+      if instruction is :phrase(_, _) { slide.speech.add(text) }
     }
     :change(verb, words) => {
       first = slide.outline.find(line, words)

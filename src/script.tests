@@ -17,6 +17,10 @@ test "a phrase is spoken, and an instruction isn't" {
     == "Take |flour. \nNow| wait."
 }
 
+test "a phrase that's put isn't spoken, but can be named" {
+  expect marked_speech("Take [[put: - flour]] this [[dim: flour]].") == "Take | this.|"
+}
+
 test "a change covers the points that are nested under its phrase so far" {
   marks = parse("[[- a]] [[-- b]] [[dim: a]] [[+ -- c]] [[- d]] [[hide: a]]").slides[0].marks
   expect marks.map(mark => (mark.verb.name, mark.first, mark.end)) == [
@@ -127,9 +131,9 @@ test "wherever marks fall among a word's punctuation, no cue comes between them"
 ) {
   (pair, lead) = (each(Pair.all), each(" ", "\u{a0}", "\t", " so—", " so:"))
   (word, word_marks) = each(("word", 0), ("[[word]]", 1))
-  dim = "[[dim: first]]"
-  source = "[[first]]{lead}{dim.repeat(outside)}{pair.opening}{dim.repeat(inside)}{word}"
-    + "{dim.repeat(late)}{pair.closing}{dim.repeat(last)} next"
+  silent = each("[[dim: first]]", "[[put: unsaid]]")
+  source = "[[first]]{lead}{silent.repeat(outside)}{pair.opening}{silent.repeat(inside)}{word}"
+    + "{silent.repeat(late)}{pair.closing}{silent.repeat(last)} next"
 
   (early_cues, late_cues) = ("|".repeat(outside + inside + word_marks), "|".repeat(late + last))
   expect marked_speech(source)

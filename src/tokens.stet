@@ -7,6 +7,7 @@ pub type Verb = show | dim | hide
 
 pub type Instruction =
   | phrase(dashes: Size, text: Text)  // A list item has a dash for each level, and a line has none.
+  | put(dashes: Size, text: Text)     // a phrase that's shown without being said
   | change(verb: Verb, words: Text)
 
 // A size leaves room for a heading and one short item, and is no larger than a terminal could be.
@@ -209,19 +210,43 @@ fn split_gap(text: Str) -> (Str, Str) {
 }
 
 fn read_mark(line: Int, raw: Str) -> Content {
-  if from_first_visible(raw).cut(':') is (name, some(size)) and without_invisibles(name) == "size" {
+  if after_verb(raw, "size") is some(size) {
     return :size(read_size(size) else fail Mistake { line, problem: :bad_size })
   }
 
   (pluses, after_plus) = leading_sign(raw, '+')
   is_joined = pluses == 1
-  body = if is_joined { after_plus } else { raw }
-  if from_first_visible(body).cut(':') is (name, some(words))
-      and Verb.from_name(without_invisibles(name)) is some(verb) {
-    if words.chars.all(is_unseen) { fail Mistake { line, problem: :empty_instruction } }
-    return :mark(is_joined, :change(verb, tidy(split_gap(words).1)))
+  :mark(is_joined, read_instruction(line, if is_joined { after_plus } else { raw }))
+}
+
+fn read_instruction(line: Int, body: Str) -> Instruction {
+  for verb in Verb.all {
+    if after_verb(body, verb.name) is some(words) { return :change(verb, read_name(line, words)) }
   }
 
+  if after_verb(body, "put") is some(words) {
+    if words.chars.all(is_unseen) { fail Mistake { line, problem: :empty_put } }
+    (dashes, text) = read_phrase(line, split_gap(words).1)
+    return :put(dashes, text)
+  }
+
+  (dashes, text) = read_phrase(line, body)
+  :phrase(dashes, text)
+}
+
+// Returns what follows the colon, if the text begins with exactly this verb and a colon.
+fn after_verb(text: Str, verb: Str) -> Str? {
+  (name, some(rest)) = from_first_visible(text).cut(':') else return none
+  if without_invisibles(name) == verb { rest } else { none }
+}
+
+fn read_name(line: Int, words: Str) -> Text {
+  if words.chars.all(is_unseen) { fail Mistake { line, problem: :empty_instruction } }
+  tidy(split_gap(words).1)
+}
+
+// Returns the number of dashes, and the words.
+fn read_phrase(line: Int, body: Str) -> (Size, Text) {
   (dashes, text) = leading_sign(body, '-')
   if dashes == 0 {
     // These could be slips or plain words, so neither is guessed.
@@ -229,7 +254,7 @@ fn read_mark(line: Int, raw: Str) -> Content {
     if resembles_signs(body) { fail Mistake { line, problem: :mistyped_signs } }
   }
 
-  :mark(is_joined, :phrase(dashes, words_of_mark(line, text)))
+  (dashes, words_of_mark(line, text))
 }
 
 // Whether the text begins as `Dim:`, `size :` and `hide：` do.

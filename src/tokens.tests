@@ -22,6 +22,8 @@ test "each kind of mark" {
   expect first("[[dim:item]]") == :mark(false, :change(:dim, "item"))
   expect first("[[+ hide: item]]") == :mark(true, :change(:hide, "item"))
   expect first("[[show: item]]") == :mark(false, :change(:show, "item"))
+  expect first("[[put:a line]]") == :mark(false, :put(0, "a line"))
+  expect first("[[+ put: --\n point ]]") == :mark(true, :put(2, "point"))
 }
 
 test "text that only looks like markup is kept" {
@@ -81,6 +83,15 @@ test "a mark needs words" {
 test "an instruction needs a name" {
   inside = each("dim:", "+ show: \u{200b}")
   expect split("[[{inside}]]") fails Mistake { line: 1, problem: :empty_instruction }
+}
+
+test "put: needs words" {
+  expect split(each("[[put:]]", "[[+ put: \u{200b}]]")) fails Mistake {
+    line: 1,
+    problem: :empty_put,
+  }
+
+  expect split("[[put: -- ]]") fails Mistake { line: 1, problem: :empty_mark }
 }
 
 test "a mistyped mark is refused at the line where it opens" {
@@ -154,6 +165,8 @@ test "markup means what it looks like, whatever its spaces are" (
     "[[+_^d^i^m^:_a]]",
     "[[_^h^i^d^e^:_a]]",
     "[[^s^h^o^w^:a]]",
+    "[[_^p^u^t^:^_a]]",
+    "[[+_put:^-^-_a]]",
     "[[_^s^i^z^e^:_^20x6^_]]",
   )
 
