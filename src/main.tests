@@ -161,6 +161,14 @@ test "a mistyped mark is refused, with how to write it and how to keep it as tex
     ("# Bread\nStart with [[- flour]].\n\nAnd then\n[[+dim: flour]] rest.\n", 5, "[[+ dim: ", `\+`),
     ("[[size: large]]", 1, "[[size: ", `\:`),
     ("[[show:]]", 1, "[[dim: ", `\:`),
+    ("[[put:]]", 1, "[[put: ", `\:`),
+    ("[[put: + a]]", 1, "[[+ put: ", `\+`),
+    (
+      "# Bread\nUse [[put: - flour]] the usual\nand [[- put: water]] something wet.\n",
+      3,
+      "[[put: - ",
+      `\:`,
+    ),
   )
 
   with_tool(() => {

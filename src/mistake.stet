@@ -16,6 +16,8 @@ pub table Problem      | message: Str {
   empty_put            | `this mark has no words in it. Give a line or a list item, as in [[put: words]]. To keep it as text, write \:`
   mistyped_instruction | `an instruction is in lower case with a plain colon right after it, as in [[dim: words]] or [[size: 60x16]], and a size can't be joined. To keep this as text, put a backslash before its colon: \: or \：`
   mistyped_signs       | `a list item begins with plain hyphens and a space, and a joined mark with one + and a space, as in [[- words]], [[-- words]], [[+ - words]] or [[+ dim: words]]. To keep this as text, put a backslash before the sign that begins the words: \+, \-, \– or \—`
+  markup_after_put     | `put: takes a line or a list item, and no other instruction. A joining + goes before it, as in [[+ put: - words]]. To keep this as text, put a backslash before its colon or its +: \:, \： or \+`
+  put_after_dashes     | `put: goes before a list item's dashes, as in [[put: - words]]. To keep this one as text, write \:`
   no_parent            | "this point has no list item one level above it"
   unknown_phrase       | "no earlier phrase on this slide has these words"
   ambiguous_phrase     | "several phrases on this slide have these words, so quote more of the one you mean"

@@ -5,15 +5,17 @@ import ./mistake { Mistake }
 import ./tokens { Content }
 
 // How each kind of piece is typed.
-table Typing | name: Str    | space: Str | invisible: Str | letter: Str | other: Str {
-  dim        | "dim"        | " "        | "\u{200b}"     | "a"         | "5"
-  hide       | "hide"       | "\t"       | "\u{ad}"       | "Z"         | "$"
-  show       | "show"       | "\u{a0}"   | "\u{200f}"     | "é"         | ">"
-  size       | "size"       | "\u{202f}" | "\u{2060}"     | "Ж"         | "“"
-  capital    | "Dim"        | "\u{3000}" | "\u{feff}"     | "水"        | "５"
-  shouted    | "HIDE"       | "\u{2003}" | "\u{3164}"     | "ש"         | "−"
-  mixed      | "sHoW"       | "  "       | "\u{fe0f}"     | "क"         | "\u{20e3}"
-  split      | "Si\u{ad}zE" | "\u{1680}" | "\u{2067}"     | "한"        | "🙂"
+table Typing  | name: Str    | space: Str | invisible: Str | letter: Str | other: Str {
+  dim         | "dim"        | " "        | "\u{200b}"     | "a"         | "5"
+  hide        | "hide"       | "\t"       | "\u{ad}"       | "Z"         | "$"
+  show        | "show"       | "\u{a0}"   | "\u{200f}"     | "é"         | ">"
+  size        | "size"       | "\u{202f}" | "\u{2060}"     | "Ж"         | "“"
+  put         | "put"        | " "        | "\u{200d}"     | "ß"         | "."
+  put_capital | "Put"        | "\u{2009}" | "\u{200c}"     | "λ"         | "("
+  capital     | "Dim"        | "\u{3000}" | "\u{feff}"     | "水"        | "５"
+  shouted     | "HIDE"       | "\u{2003}" | "\u{3164}"     | "ש"         | "−"
+  mixed       | "sHoW"       | "  "       | "\u{fe0f}"     | "क"         | "\u{20e3}"
+  split       | "Si\u{ad}zE" | "\u{1680}" | "\u{2067}"     | "한"        | "🙂"
 }
 
 // Returns every text of up to `length` pieces.
@@ -61,9 +63,24 @@ type Reading = markup | mistyped | words
 // `body` is the look of a mark, without its outer spaces or its joining plus.
 fn reading_of(body: Str) -> Reading {
   if ["dim:", "hide:", "show:"].any(verb => body.starts_with(verb)) { return :markup }
-  if body.cut(' ').0.chars.all(c => c == '-') { return :markup }
+  if body.strip_prefix("put:") is some(rest) {
+    return if reading_after_put(rest.trim()) is :mistyped { :mistyped } else { :markup }
+  }
 
-  for name in ["dim", "hide", "show", "size"] {
+  reading_of_phrase(body)
+}
+
+fn reading_after_put(text: Str) -> Reading {
+  if text == "+" { :mistyped } else { reading_of_phrase(text) }
+}
+
+fn reading_of_phrase(body: Str) -> Reading {
+  (first_word, item) = body.cut(' ')
+  if first_word.chars.all(c => c == '-') {
+    return if item is some(words) and words.starts_with("put:") { :mistyped } else { :markup }
+  }
+
+  for name in ["dim", "hide", "show", "size", "put"] {
     if body.lower_ascii().strip_prefix(name) is some(rest)
         and rest.trim().chars.first() is some(':' | '：') {
       return :mistyped
@@ -76,13 +93,19 @@ fn reading_of(body: Str) -> Reading {
   :words
 }
 
+fn has_words(markup: Str) -> Bool {
+  if markup.strip_prefix("put:") is some(rest) { return not rest.trim().chars.all(c => c == '-') }
+  markup.contains(" ") or (markup.cut(':').1 is some(words) and words != "")
+}
+
+fn Typing.pieces(self) -> List<Str> {
+  ["+", "-", "–", "—", ":", "："] + [@name, @space, @invisible, @letter, @other]
+}
+
 test "a mark is refused just when it's mistyped, and then a backslash keeps its words" {
   (typing, is_joined) = (each(Typing.all), each(false, true))
   join = if is_joined { "+{typing.space}" } else { "" }
-  pieces: List<Str> = ["+", "-", "–", "—", ":", "："]
-    + [typing.name, typing.space, typing.invisible, typing.letter, typing.other]
-
-  for body in texts_of(pieces, 4) {
+  for body in texts_of(typing.pieces(), 4) {
     look = words_of(body)
     if not is_joined and look.cut(' ').0 == "+" { continue }  // This is tried as a joined mark.
 
@@ -90,13 +113,32 @@ test "a mark is refused just when it's mistyped, and then a backslash keeps its 
       :words => expect line_in(join, body) == look
       :markup => {
         // Markup is only refused for having no words.
-        has_words = look.contains(" ") or (look.cut(':').1 is some(words) and words != "")
         expect line_in(join, body) is none
-        expect (read("x\n[[{join}{body}]]") is not none) == has_words
+        expect (read("x\n[[{join}{body}]]") is not none) == has_words(look)
       }
       :mistyped => {
         expect read("x\n[[{join}{body}]]") is none
         expect can_be_escaped(body, escaped => line_in(join, escaped) == look)
+      }
+    }
+  }
+}
+
+// Returns what a put: shows of this text, with a list item's dashes.
+fn put_by(text: Str) -> Text? {
+  [_, :mark(false, :put(dashes, words)), ..] = try read("x\n[[put:{text}]]") else return none
+  words_of("{"-".repeat(dashes)} {words}")
+}
+
+test "the text after put: is refused just when it's mistyped, and then a backslash keeps it" {
+  for text in texts_of(each(Typing.all).pieces(), 4) {
+    look = words_of(text)
+    match reading_after_put(look) {
+      :words => expect put_by(text) == look
+      :markup => expect put_by(text) == if has_words(look) { some(look) } else { none }
+      :mistyped => {
+        expect read("x\n[[put:{text}]]") is none
+        expect can_be_escaped(text, escaped => put_by(escaped) == look)
       }
     }
   }

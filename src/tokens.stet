@@ -224,14 +224,20 @@ fn read_instruction(line: Int, body: Str) -> Instruction {
     if after_verb(body, verb.name) is some(words) { return :change(verb, read_name(line, words)) }
   }
 
-  if after_verb(body, "put") is some(words) {
-    if words.chars.all(is_unseen) { fail Mistake { line, problem: :empty_put } }
-    (dashes, text) = read_phrase(line, split_gap(words).1)
-    return :put(dashes, text)
-  }
+  if after_verb(body, "put") is some(words) { return read_put(line, words) }
 
   (dashes, text) = read_phrase(line, body)
   :phrase(dashes, text)
+}
+
+fn read_put(line: Int, words: Str) -> Instruction {
+  if words.chars.all(is_unseen) { fail Mistake { line, problem: :empty_put } }
+  if resembles_instruction(words) or leading_sign(words, '+').0 == 1 {
+    fail Mistake { line, problem: :markup_after_put }
+  }
+
+  (dashes, text) = read_phrase(line, split_gap(words).1)
+  :put(dashes, text)
 }
 
 // Returns what follows the colon, if the text begins with exactly this verb and a colon.
@@ -252,6 +258,8 @@ fn read_phrase(line: Int, body: Str) -> (Size, Text) {
     // These could be slips or plain words, so neither is guessed.
     if resembles_instruction(body) { fail Mistake { line, problem: :mistyped_instruction } }
     if resembles_signs(body) { fail Mistake { line, problem: :mistyped_signs } }
+  } else if after_verb(text, "put") is not none {
+    fail Mistake { line, problem: :put_after_dashes }
   }
 
   (dashes, words_of_mark(line, text))
@@ -262,7 +270,7 @@ fn resembles_instruction(text: Str) -> Bool {
   (before, from_colon) = unicode.split_prefix_where(text, c => c is not ':' | '：')
   if from_colon.is_empty() { return false }
   name = unicode.trim(without_invisibles(before)).lower_ascii()
-  name == "size" or Verb.from_name(name) is not none
+  name is "size" | "put" or Verb.from_name(name) is not none
 }
 
 // Whether the text begins as `-water`, `+- water` and `– white` do, and not as `-5` or a lone dash.

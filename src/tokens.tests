@@ -100,14 +100,31 @@ test "a mistyped mark is refused at the line where it opens" {
     ("+ size: 40x10", Problem.mistyped_instruction),
     ("+\n–\na", Problem.mistyped_signs),
     ("++ i", Problem.mistyped_signs),
+    ("Put: a", Problem.mistyped_instruction),
+    ("put:\n-a", Problem.mistyped_signs),
+    ("put:\n+ a", Problem.markup_after_put),
+    ("put: size: 40x10", Problem.markup_after_put),
+    ("+ --\nput: a", Problem.put_after_dashes),
+    ("put: - p\u{200b}ut:a", Problem.put_after_dashes),
   )
 
   expect split("one\n[[{inside}]]") fails Mistake { line: 2, problem }
 }
 
-test "what follows a list item's dashes and space is never mistyped" {
-  words = each("Show: Hamlet", "size: 40x10", "--verbose", "— Mark Twain", "+ a")
+test "what follows a list item's dashes and space is mistyped only if it's exactly put:" {
+  words = each(
+    "Show: Hamlet",
+    "size: 40x10",
+    "--verbose",
+    "— Mark Twain",
+    "+ a",
+    "Put: a",
+    "put : a",
+    "put：a",
+  )
   expect first("[[- {words}]]") == :mark(false, :phrase(1, words))
+  expect first("[[put: - {words}]]") == :mark(false, :put(1, words))
+  expect first(`[[- put\: a]]`) == :mark(false, :phrase(1, "put: a"))
 }
 
 test "other slips are shown as typed" {
