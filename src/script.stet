@@ -18,13 +18,16 @@ pub data Slide {
   speech: Text = "",  // All that's said, with a line break after each paragraph.
 }
 
-// A mark applies its verb to the phrases in first..end. It stands at `offset` in the speech.
-pub data Mark { line: Int, offset: Size, is_joined: Bool, verb: Verb, first: Size, end: Size }
+// A new phrase is said or put, and an earlier one is changed.
+pub type Action = say | put | change(Verb)
+
+// A mark acts on the phrase at that position in the outline. It stands at `offset` in the speech.
+pub data Mark { line: Int, offset: Size, is_joined: Bool, action: Action, phrase: Size }
 
 // `step_start` is the number of phrases that the slide had before its latest step.
 type Draft { slide: Slide, step_start: Size = 0 }
   claim @step_start <= @slide.outline.phrases.size
-  claim every mark in @slide.marks { mark.first < @slide.outline.phrases.size }
+  claim every mark in @slide.marks { mark.phrase < @slide.outline.phrases.size }
   // Each phrase is revealed, and one from before `step_start` is safe from the marks still to come.
   claim every phrase in 0..@slide.outline.phrases.size {
     any at in 0..@slide.marks.size {
@@ -40,15 +43,14 @@ pub spec fn Slide.is_one_step(self, first: Int, last: Int) -> Bool {
   }
 }
 
-// Whether the mark at `at` shows the phrase, and no mark that's joined to it hides it again.
+// Whether the mark at `at` adds the phrase, and no mark that's joined to it hides it again.
 pub spec fn Slide.reveals(self, at: Int, phrase: Int) -> Bool {
   0 <= at < @marks.size
-    and @marks[at].verb is :show
-    and @marks[at].first == phrase
-    and phrase < @marks[at].end
+    and @marks[at].action is :say | :put
+    and @marks[at].phrase == phrase
     and every later in at + 1..@marks.size {
-      if @marks[later].verb is :hide and @is_one_step(at, later) {
-        not @outline.is_in_family(phrase, @marks[later].first)
+      if @marks[later].action is :change(:hide) and @is_one_step(at, later) {
+        not @outline.is_in_family(phrase, @marks[later].phrase)
       }
     }
 }
@@ -149,20 +151,18 @@ fn Draft.add_mark(
   edit slide = @slide
   step_start = if is_joined { @step_start } else { slide.outline.phrases.size }
   offset = slide.next_mark_offset(is_before_word)
-  match instruction {
-    :phrase(dashes, text) | :put(dashes, text) => {
-      first = slide.outline.add(line, dashes, text)
-      slide.marks.push(Mark { line, offset, is_joined, verb: :show, first, end: first + 1 })
-      if instruction is :phrase(_, _) { slide.speech.add(text) }
-    }
-    :change(verb, words) => {
-      first = slide.outline.find(line, words)
-      end = slide.outline.family_end(first)
-      if verb is :hide and end > step_start { fail Mistake { line, problem: :never_seen } }
-      slide.marks.push(Mark { line, offset, is_joined, verb, first, end })
-    }
+  (action, phrase) = match instruction {
+    :phrase(dashes, text) => (Action.say, slide.outline.add(line, dashes, text))
+    :put(dashes, text) => (Action.put, slide.outline.add(line, dashes, text))
+    :change(verb, words) => (Action.change(verb), slide.outline.find(line, words))
   }
 
+  if action is :change(:hide) and slide.outline.family_end(phrase) > step_start {
+    fail Mistake { line, problem: :never_seen }
+  }
+
+  slide.marks.push(Mark { line, offset, is_joined, action, phrase })
+  if instruction is :phrase(_, text) { slide.speech.add(text) }
   @step_start = step_start
 }
 

@@ -21,16 +21,10 @@ test "a phrase that's put isn't spoken, but can be named" {
   expect marked_speech("Take [[put: - flour]] this [[dim: flour]].") == "Take | this.|"
 }
 
-test "a change covers the points that are nested under its phrase so far" {
-  marks = parse("[[- a]] [[-- b]] [[dim: a]] [[+ -- c]] [[- d]] [[hide: a]]").slides[0].marks
-  expect marks.map(mark => (mark.verb.name, mark.first, mark.end)) == [
-    ("show", 0, 1),
-    ("show", 1, 2),
-    ("dim", 0, 2),
-    ("show", 2, 3),
-    ("show", 3, 4),
-    ("hide", 0, 3),
-  ]
+test "each mark has the phrase that it adds or names" {
+  marks = parse("[[- a]] [[-- b]] [[dim: a]] [[+ put: -- c]] [[- d]] [[hide: a]]").slides[0].marks
+  expect marks.map(mark => (mark.action, mark.phrase))
+    == [(:say, 0), (:say, 1), (:change(:dim), 0), (:put, 2), (:say, 3), (:change(:hide), 0)]
 }
 
 test "a change can't reach another slide, or a phrase that comes later" {

@@ -2,47 +2,71 @@
 import ./outline { Outline }
 import ./tokens { Verb }
 
-pub type Look = hidden | dim | bright
+// An unmarked phrase is one that the talk hasn't come to yet.
+pub type Look = unmarked | hidden | dim | bright
+
+pub fn Look.is_visible(self) -> Bool { self is :dim | :bright }
 
 pub type Stage { pub readonly outline: Outline, pub readonly looks: List<Look> }
   claim @looks.size == @outline.phrases.size
-  // A nested point can't be seen while its parent is hidden.
+  // A nested point can't be seen without its parent, or be marked before it.
   claim every at, phrase in @outline.phrases {
-    if phrase.parent is some(parent) and @looks[parent] is :hidden { @looks[at] is :hidden }
+    if phrase.parent is some(parent) {
+      (@looks[parent].is_visible() or not @looks[at].is_visible())
+        and (@looks[parent] is not :unmarked or @looks[at] is :unmarked)
+    }
   }
 
 pub fn Stage.new(take outline: Outline) -> Stage {
-  looks = List.filled(outline.phrases.size, Look.hidden)
+  looks = List.filled(outline.phrases.size, Look.unmarked)
   Stage { outline, looks }
 }
 
-// Applies the verb to the phrases in first..end, which is one phrase and what's under it so far.
-pub fn Stage.apply(edit self, verb: Verb, first: Size, end: Size) {
-  claim @outline == old @outline
-  claim every at in 0..@looks.size {
-    (before, after) = ((old @looks)[at], @looks[at])
-    match verb {
-      :show if first <= at < end => after is :bright
-      :show => after == before
-        or (before is :hidden
-          and after is :bright
-          and any named in first..end { @outline.encloses(at, named) })
-      :dim => after == if first <= at < end and before is :bright { :dim } else { before }
-      :hide => after == if @outline.is_in_family(at, first) { :hidden } else { before }
+// Shows a phrase for the first time.
+pub fn Stage.introduce(edit self, at: Size) {
+  require @outline.phrases[at].parent is not some(parent) or @looks[parent] is not :unmarked
+  claim @looks[at] is :bright and @outline == old @outline
+  claim every other in 0..@looks.size {
+    if other != at and @looks[other] != (old @looks)[other] {
+      (old @looks)[other] is :hidden and @looks[other] is :bright and @outline.encloses(other, at)
     }
   }
 
+  @brighten(at)
+}
+
+// Applies the verb to a phrase, and to the points under it that have been marked so far.
+pub fn Stage.apply(edit self, verb: Verb, head: Size) {
+  claim @outline == old @outline
+  claim every at in 0..@looks.size {
+    (before, after) = ((old @looks)[at], @looks[at])
+    is_reached = @outline.is_in_family(at, head) and before is not :unmarked
+    match verb {
+      :show if is_reached => after is :bright
+      :show =>
+        after == before or (before is :hidden and after is :bright and @outline.encloses(at, head))
+      :dim => after == if is_reached and before is :bright { :dim } else { before }
+      :hide => after == if is_reached { :hidden } else { before }
+    }
+  }
+
+  end = @outline.family_end(head)
   match verb {
-    :show => for at in first..end { @brighten(at) }
-    :dim => for at in first..end {
+    :show => for at in head..end {
+      if @looks[at] is not :unmarked { @brighten(at) }
+    }
+    :dim => for at in head..end {
       if @looks[at] is :bright { @looks[at] = :dim }
     }
-    :hide => @hide_family(first)
+    :hide => for at in reverse head..end {
+      if @looks[at] is not :unmarked { @looks[at] = :hidden }
+    }
   }
 }
 
 // A hidden parent comes back with its point, and a dim one stays dim.
 fn Stage.brighten(edit self, at: Size) {
+  proved require @outline.phrases[at].parent is not some(parent) or @looks[parent] is not :unmarked
   claim @looks[at] is :bright and @outline == old @outline
   claim every other in 0..@looks.size {
     if other != at and @looks[other] != (old @looks)[other] {
@@ -52,8 +76,4 @@ fn Stage.brighten(edit self, at: Size) {
 
   if @outline.phrases[at].parent is some(parent) and @looks[parent] is :hidden { @brighten(parent) }
   @looks[at] = :bright
-}
-
-fn Stage.hide_family(edit self, first: Size) {
-  for at in reverse first..@outline.family_end(first) { @looks[at] = :hidden }
 }

@@ -158,7 +158,7 @@ fn steps_of(slide: Slide, placed: Layout) -> List<Step> {
   for at, mark in slide.marks {
     // A phrase that has been revealed was on an earlier step's screen, or will be on this one's.
     invariant every earlier in 0..at {
-      phrase = slide.marks[earlier].first
+      phrase = slide.marks[earlier].phrase
       if slide.reveals(earlier, phrase) {
         (any step in steps { step.screen.shows(phrase) })
           or (has_revealed
@@ -173,9 +173,13 @@ fn steps_of(slide: Slide, placed: Layout) -> List<Step> {
       (line, offset, has_revealed) = (mark.line, mark.offset, false)
     }
 
-    stage.apply(mark.verb, mark.first, mark.end)
+    match mark.action {
+      :say | :put => stage.introduce(mark.phrase)
+      :change(verb) => stage.apply(verb, mark.phrase)
+    }
+
     page = next_page
-    if mark.verb is :show { has_revealed = true }
+    if mark.action is :say | :put | :change(:show) { has_revealed = true }
   }
 
   steps.push(Step { line, offset, screen: draw(placed.pages, page, stage) })
@@ -184,8 +188,11 @@ fn steps_of(slide: Slide, placed: Layout) -> List<Step> {
 
 // The page is turned only to show a phrase, and never to dim or hide one.
 fn page_for(mark: Mark, current: Size, placed: Layout) -> Size {
-  is_elsewhere = mark.verb is :show and not placed.pages[current].holds(mark.first)
-  if is_elsewhere { placed.homes[mark.first] } else { current }
+  match mark.action {
+    :change(:dim | :hide) => current
+    :change(:show) if placed.pages[current].holds(mark.phrase) => current
+    :change(:show) | :say | :put => placed.homes[mark.phrase]
+  }
 }
 
 // Whether the screen is its page, but for some whole phrases that are left blank.
@@ -227,7 +234,7 @@ spec fn is_on_view(phrase: Size, pages: [Page], page: Size, stage: Stage) -> Boo
   page < pages.size
     and (any row in pages[page].rows { row.role == :phrase(phrase) })
     and phrase < stage.looks.size
-    and stage.looks[phrase] is not :hidden
+    and stage.looks[phrase].is_visible()
 }
 
 // A hidden phrase leaves its rows blank, so that nothing moves when it comes or goes.
@@ -239,7 +246,7 @@ fn draw(pages: [Page], page: Size, stage: Stage) -> Screen {
   }
 
   lines = pages[page].rows.map(row => match row.role {
-    :phrase(at) if stage.looks[at] is :hidden => Line { text: "", role: :spacing }
+    :phrase(at) if not stage.looks[at].is_visible() => Line { text: "", role: :spacing }
     :phrase(at) => Line { text: row.text, role: row.role, is_dim: stage.looks[at] is :dim }
     :heading | :spacing => Line { text: row.text, role: row.role }
   })
