@@ -20,7 +20,7 @@ pub fn divide(outline: Outline, heights: [Size], room: Size) -> Division {
     every part in result.parts { outline.has_parents(part) }
   }
 
-  // A part has its phrases in the order that they were written.
+  // A part has its phrases from top to bottom.
   claim if succeeds {
     every part in result.parts { is_in_order(part) }
   }

@@ -1,19 +1,7 @@
-// The phrases of one slide, in the order that they were written, and how they nest.
-import unicode
-import ./mistake { Mistake }
-import ./tokens { without_invisibles }
+// The phrases of one slide, from top to bottom, and how they nest.
 
 // `dashes` is 0 for a line of its own, 1 for a list item, and more for a nested point.
-pub data Phrase { line: Int, dashes: Size, text: Text, name: Name, parent: Size? }
-
-// Texts that look the same have the same `spelling`, however they were typed. `key` ignores case
-// too.
-pub type Name { spelling: Text, key: Text }
-
-fn Name.new(text: Str) -> Name {
-  spelling = unicode.nfc(unicode.words(without_invisibles(text)).join(" "))
-  Name { spelling, key: unicode.name_key(spelling) }
-}
+pub data Phrase { line: Int, dashes: Size, text: Text, parent: Size? }
 
 pub type Outline { pub readonly phrases: List<Phrase> = [] }
   // Only a nested point has a parent, which is the nearest item above it with one dash fewer.
@@ -30,32 +18,28 @@ pub type Outline { pub readonly phrases: List<Phrase> = [] }
 
 pub fn Outline.new() -> Outline { Outline {} }
 
-// Returns the new phrase's position.
+// Adds a phrase at the foot of the slide, and returns its position.
 pub fn Outline.add(edit self, line: Int, dashes: Size, text: Str) -> Size {
-  claim if succeeds {
-    result == old @phrases.size
-      and @phrases.size == result + 1
-      and @phrases[..result] == old @phrases
-      and @phrases[result].text == text
-      and @phrases[result].dashes == dashes
-  }
-
-  claim if fails { @phrases == old @phrases }
+  require dashes <= (@phrases.last()?.dashes else 0) + 1
+  claim result == old @phrases.size
+    and @phrases.size == result + 1
+    and @phrases[..result] == old @phrases
+    and @phrases[result].text == text
+    and @phrases[result].dashes == dashes
 
   var parent: Size? = none
   if dashes >= 2 {
-    var above = Size.of(@phrases.size - 1) else fail Mistake { line, problem: :no_parent }
+    var above: Size = @phrases.size - 1
     while @phrases[above].dashes >= dashes {
       invariant every between in above + 1..@phrases.size { @phrases[between].dashes >= dashes }
 
       above = @phrases[above].parent else panic("a nested point has a parent")
     }
 
-    if @phrases[above].dashes != dashes - 1 { fail Mistake { line, problem: :no_parent } }
     parent = above
   }
 
-  @phrases.push(Phrase { line, dashes, text, name: Name(text), parent })
+  @phrases.push(Phrase { line, dashes, text, parent })
   @phrases.size - 1
 }
 
@@ -78,7 +62,7 @@ pub spec fn Outline.has_parents(self, group: [Size]) -> Bool {
   }
 }
 
-// Whether each phrase in `group` was written after the one before it, so that none is there twice.
+// Whether each phrase in `group` is below the one before it, so that none is there twice.
 pub spec fn is_in_order(group: [Size]) -> Bool {
   every later in 0..group.size {
     every earlier in 0..later { group[earlier] < group[later] }
@@ -110,24 +94,4 @@ pub fn Outline.family_end(self, at: Size) -> Size {
   var end: Size = at + 1
   while end < @phrases.size and @phrases[end].parent is some(parent) and parent >= at { end += 1 }
   end
-}
-
-// Finds the latest phrase that's exactly `words`, or else the latest that differs only in case, or
-// else the only one that contains them.
-pub fn Outline.find(self, line: Int, words: Str) -> Size {
-  claim if succeeds { result < @phrases.size }
-
-  wanted = Name(words)
-  whole = @phrases.find_last_where(phrase => phrase.name.spelling == wanted.spelling)
-    else @phrases.find_last_where(phrase => phrase.name.key == wanted.key)
-  if whole is some(at) { return at }
-
-  var found: Size? = none
-  for at, phrase in @phrases {
-    if not phrase.name.key.contains(wanted.key) { continue }
-    if found is not none { fail Mistake { line, problem: :ambiguous_phrase } }
-    found = at
-  }
-
-  found else fail Mistake { line, problem: :unknown_phrase }
 }

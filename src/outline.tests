@@ -6,62 +6,3 @@ test "a point's parent is the nearest item with one dash fewer" {
   expect outline.path_to(3) == [1, 2, 3] and outline.path_to(5) == [5]
   expect List.filled_by(7, at => outline.family_end(at)) == [1, 5, 4, 4, 5, 7, 7]
 }
-
-test "a point can't skip a level, or nest under a plain line" {
-  expect outline_of([2]) fails Mistake { line: 1, problem: :no_parent }
-  expect outline_of([1, 3]) fails Mistake { line: 2, problem: :no_parent }
-  expect outline_of([1, 0, 2]) fails Mistake { line: 3, problem: :no_parent }
-}
-
-test "a phrase is found by all of its words, or by some that no other has" {
-  var outline = Outline()
-  for text in ["Rye", "rye flour", "Épeautre flour", "rye"] { _ = outline.add(1, 1, text) }
-  expect outline.find(9, "RYE") == 3
-  expect outline.find(9, "rye f") == 1
-  expect outline.find(9, "épeautre") == 2
-  expect outline.find(9, "flour") fails Mistake { line: 9, problem: :ambiguous_phrase }
-  expect outline.find(9, "salt") fails Mistake { line: 9, problem: :unknown_phrase }
-}
-
-fn outline_with(texts: [Text]) -> Outline {
-  var outline = Outline()
-  for text in texts { _ = outline.add(1, 1, text) }
-  outline
-}
-
-test "quoting all of a phrase doesn't find another" {
-  expect outline_with(["Polish", "polish"]).find(9, "Polish") == 0
-  expect outline_with(["cafe\u{301}", "café noir"]).find(9, "café") == 0
-  expect outline_with(["10\u{a0}kg", "110 kg"]).find(9, "10 kg") == 0
-}
-
-// Words that are easy to mix up. Each can be written in two ways that look the same.
-table Word | typed: Str | pasted: Str {
-  cafe     | "café"     | "cafe\u{301}"
-  capital  | "Café"     | "Cafe\u{301}"
-  longer   | "cafés"    | "cafe\u{301}s"
-  plain    | "cafe"     | "ca\u{ad}fe"
-  street   | "Straße"   | "\u{200e}Straße"
-  shouted  | "STRASSE"  | "STRASSE"
-}
-
-data Written { first: Word, second: Word?, is_pasted: Bool }
-
-fn Written.text(self, is_pasted: Bool) -> Text {
-  words = [some(@first), @second].filter_map(word => word)
-  words
-    .map(word => if is_pasted { word.pasted } else { word.typed })
-    .join(if is_pasted { "\u{a0}" } else { " " })
-}
-
-test "every phrase is found by what it looks like, unless a later one looks the same" (
-  phrases: List<Written>,
-  is_name_pasted: Bool,
-) {
-  outline = outline_with(phrases.map(phrase => phrase.text(phrase.is_pasted)))
-  for phrase in phrases {
-    expect outline.find(9, phrase.text(is_name_pasted)) == phrases.find_last_where(
-      other => other.first == phrase.first and other.second == phrase.second
-    )
-  }
-}

@@ -3,6 +3,7 @@ import unicode
 import ./mistake { Mistake }
 import ./outline { Outline }
 import ./punctuation
+import ./sketch { Sketch }
 import ./tokens { Instruction, SlideSize, Token, Verb }
 
 // The size decides where slides are divided, and so where the cues are. It's in the script, and not
@@ -13,32 +14,40 @@ pub type Script { pub readonly size: SlideSize, pub readonly slides: List<Slide>
 pub data Slide {
   line: Int,
   heading: Text,
-  outline: Outline = Outline(),
-  marks: List<Mark> = [],
-  speech: Text = "",  // All that's said, with a line break after each paragraph.
+  outline: Outline,
+  marks: List<Mark>,
+  speech: Text,  // All that's said, with a line break after each paragraph.
 }
 
 // A new phrase is said or put, and an earlier one is changed.
 pub type Action = say | put | change(Verb)
 
-// A mark acts on the phrase at that position in the outline. It stands at `offset` in the speech.
+// `phrase` is a position in the slide's outline. The mark stands at `offset` in the speech.
 pub data Mark { line: Int, offset: Size, is_joined: Bool, action: Action, phrase: Size }
 
-// `step_start` is the number of phrases that the slide had before its latest step.
-type Draft { slide: Slide, step_start: Size = 0 }
-  claim @step_start <= @slide.outline.phrases.size
-  claim every mark in @slide.marks { mark.phrase < @slide.outline.phrases.size }
+// A slide that's still being read. Its phrases have no positions yet, so its marks have their
+// numbers in the sketch. `step_start` is the number of phrases that it had before its latest step.
+type Draft {
+  line: Int,
+  heading: Text,
+  sketch: Sketch = Sketch(),
+  marks: List<Mark> = [],
+  speech: Text = "",
+  step_start: Size = 0,
+}
+  claim @step_start <= @sketch.entries.size
+  claim every mark in @marks { mark.phrase < @sketch.entries.size }
   // Each phrase is revealed, and one from before `step_start` is safe from the marks still to come.
-  claim every phrase in 0..@slide.outline.phrases.size {
-    any at in 0..@slide.marks.size {
-      @slide.reveals(at, phrase)
-        and (phrase >= @step_start or not @slide.is_one_step(at, @slide.marks.size - 1))
+  claim every phrase in 0..@sketch.entries.size {
+    any at in 0..@marks.size {
+      @reveals(at, phrase)
+        and (phrase >= @step_start or not is_one_step(@marks, at, @marks.size - 1))
     }
   }
 
 // Whether the marks from `first` to `last` are joined together.
-pub spec fn Slide.is_one_step(self, first: Int, last: Int) -> Bool {
-  every at, mark in @marks {
+pub spec fn is_one_step(marks: [Mark], first: Int, last: Int) -> Bool {
+  every at, mark in marks {
     if first < at <= last { mark.is_joined }
   }
 }
@@ -49,8 +58,20 @@ pub spec fn Slide.reveals(self, at: Int, phrase: Int) -> Bool {
     and @marks[at].action is :say | :put
     and @marks[at].phrase == phrase
     and every later in at + 1..@marks.size {
-      if @marks[later].action is :change(:hide) and @is_one_step(at, later) {
+      if @marks[later].action is :change(:hide) and is_one_step(@marks, at, later) {
         not @outline.is_in_family(phrase, @marks[later].phrase)
+      }
+    }
+}
+
+spec fn Draft.reveals(self, at: Int, phrase: Int) -> Bool {
+  0 <= at < @marks.size
+    and 0 <= phrase < @sketch.entries.size
+    and @marks[at].action is :say | :put
+    and @marks[at].phrase == phrase
+    and every later in at + 1..@marks.size {
+      if @marks[later].action is :change(:hide) and is_one_step(@marks, at, later) {
+        not @sketch.entries[phrase].path.has(@marks[later].phrase)
       }
     }
 }
@@ -64,8 +85,19 @@ pub spec fn Slide.reveals_every_phrase(self) -> Bool {
 // Something that's meant for the screen.
 spec type Marked = heading(Text) | phrase(dashes: Size, text: Text)
 
+// The heading, and then the phrases in the order that their marks add them.
 spec fn Slide.marked(self) -> [Marked] {
-  phrases = @outline.phrases.map(phrase => Marked.phrase(phrase.dashes, phrase.text))
+  phrases = added_by(@marks)
+    .map(at => Marked.phrase(@outline.phrases[at].dashes, @outline.phrases[at].text))
+  if @heading == "" { phrases } else { [Marked.heading(@heading)] + phrases }
+}
+
+spec fn added_by(marks: [Mark]) -> [Size] {
+  marks.flat_map(mark => if mark.action is :say | :put { [mark.phrase] } else { [] })
+}
+
+spec fn Draft.marked(self) -> [Marked] {
+  phrases = @sketch.entries.map(entry => Marked.phrase(entry.dashes, entry.text))
   if @heading == "" { phrases } else { [Marked.heading(@heading)] + phrases }
 }
 
@@ -95,7 +127,7 @@ fn assemble(all_tokens: [Token]) -> Script {
 
   var drafts = List<Draft>(), size: SlideSize? = none
   for at, token in all_tokens {
-    invariant drafts.flat_map(draft => draft.slide.marked())
+    invariant drafts.flat_map(draft => draft.marked())
       == all_tokens[..at].flat_map(each => marked_by(each))
 
     match token.content {
@@ -103,23 +135,23 @@ fn assemble(all_tokens: [Token]) -> Script {
       :size(_) => fail Mistake { line: token.line, problem: :late_size }
       :prose(text) if drafts.is_empty() and text.is_blank() => {}
       :paragraph_end if drafts.is_empty() => {}
-      :heading(heading) => drafts.push(Draft { slide: Slide { line: token.line, heading } })
+      :heading(heading) => drafts.push(Draft { line: token.line, heading })
       :mark(is_joined, instruction) => latest(edit drafts)
         .add_mark(token.line, is_joined, instruction, starts_word(all_tokens[at..]))
       :prose(text) => latest(edit drafts).add_prose(text, starts_word(all_tokens[at + 1..]))
-      :paragraph_end => latest(edit drafts).slide.speech.add("\n")
+      :paragraph_end => latest(edit drafts).speech.add("\n")
     }
   }
 
   if drafts.is_empty() { fail Mistake { line: 1, problem: :empty_script } }
-  slides = drafts.map(draft => draft.slide)
-  proof flat_map_same(slides, slide => slide.marked(), drafts, draft => draft.slide.marked())
+  slides = drafts.map(draft => draft.finish())
+  proof flat_map_same(slides, slide => slide.marked(), drafts, draft => draft.marked())
   Script { size: size else SlideSize {}, slides }
 }
 
 // Whatever comes before the first heading goes on a slide without one.
 fn latest(edit drafts: List<Draft>) -> edit Draft {
-  if drafts.is_empty() { drafts.push(Draft { slide: Slide { line: 1, heading: "" } }) }
+  if drafts.is_empty() { drafts.push(Draft { line: 1, heading: "" }) }
   drafts[drafts.size - 1]
 }
 
@@ -144,31 +176,28 @@ fn Draft.add_mark(
   instruction: Instruction,
   is_before_word: Bool,
 ) {
-  claim if succeeds {
-    @slide.marked() == (old @slide).marked() + phrases_in(instruction)
-  }
+  claim if succeeds { @marked() == (old self).marked() + phrases_in(instruction) }
 
-  edit slide = @slide
-  step_start = if is_joined { @step_start } else { slide.outline.phrases.size }
-  offset = slide.next_mark_offset(is_before_word)
+  step_start = if is_joined { @step_start } else { @sketch.entries.size }
+  offset = @next_mark_offset(is_before_word)
   (action, phrase) = match instruction {
-    :phrase(dashes, text) => (Action.say, slide.outline.add(line, dashes, text))
-    :put(dashes, text) => (Action.put, slide.outline.add(line, dashes, text))
-    :change(verb, words) => (Action.change(verb), slide.outline.find(line, words))
+    :phrase(dashes, text) => (Action.say, @sketch.add(line, dashes, text))
+    :put(dashes, text) => (Action.put, @sketch.add(line, dashes, text))
+    :change(verb, words) => (Action.change(verb), @sketch.find(line, words))
   }
 
-  if action is :change(:hide) and slide.outline.family_end(phrase) > step_start {
+  if action is :change(:hide) and @sketch.has_family_from(phrase, step_start) {
     fail Mistake { line, problem: :never_seen }
   }
 
-  slide.marks.push(Mark { line, offset, is_joined, action, phrase })
-  if instruction is :phrase(_, text) { slide.speech.add(text) }
+  @marks.push(Mark { line, offset, is_joined, action, phrase })
+  if instruction is :phrase(_, text) { @speech.add(text) }
   @step_start = step_start
 }
 
 // A mark goes before any quote or bracket that opens in front of it, so that its cue doesn't
 // strand one at the end of a line.
-fn Slide.next_mark_offset(self, is_before_word: Bool) -> Size {
+fn Draft.next_mark_offset(self, is_before_word: Bool) -> Size {
   opening = punctuation.opening_at_end(@speech, is_before_word)
   max(@speech.size - opening.size, @marks.last()?.offset else 0)
 }
@@ -176,22 +205,21 @@ fn Slide.next_mark_offset(self, is_before_word: Bool) -> Size {
 // Punctuation that follows a mark with no words, as in `done [[dim: it]].`, goes back to the word
 // that it ends.
 fn Draft.add_prose(edit self, text: Str, is_before_word: Bool) {
-  claim @slide.marked() == (old @slide).marked()
+  claim @marked() == (old self).marked()
 
-  edit slide = @slide
   closing = punctuation.closing_at_start(text, is_before_word)
-  follows_mark = slide.marks.last()?.offset == slide.speech.size
-  if follows_mark and not closing.is_empty() and last_word_end(slide.speech) is some(word_end) {
-    slide.speech.truncate(word_end)
-    slide.speech.add(closing)
-    for edit mark in reverse slide.marks {
+  follows_mark = @marks.last()?.offset == @speech.size
+  if follows_mark and not closing.is_empty() and last_word_end(@speech) is some(word_end) {
+    @speech.truncate(word_end)
+    @speech.add(closing)
+    for edit mark in reverse @marks {
       if mark.offset < word_end { break }
-      mark.offset = slide.speech.size
+      mark.offset = @speech.size
     }
 
-    slide.speech.add(text[closing.size..])
+    @speech.add(text[closing.size..])
   } else {
-    slide.speech.add(text)
+    @speech.add(text)
   }
 }
 
@@ -199,4 +227,12 @@ fn Draft.add_prose(edit self, text: Str, is_before_word: Bool) {
 fn last_word_end(speech: Str) -> Size? {
   (words, _) = unicode.split_suffix_where(speech, c => c is ' ' | '\t')
   if words.is_empty() or words.ends_with("\n") { none } else { words.size }
+}
+
+fn Draft.finish(self) -> Slide {
+  claim result.marked() == @marked() and result.reveals_every_phrase()
+
+  arranged = @sketch.arrange()
+  marks = @marks.map(mark => Mark { ..mark, phrase: arranged.positions[mark.phrase] })
+  Slide { line: @line, heading: @heading, outline: arranged.outline, marks, speech: @speech }
 }

@@ -162,7 +162,7 @@ fn steps_of(slide: Slide, placed: Layout) -> List<Step> {
       if slide.reveals(earlier, phrase) {
         (any step in steps { step.screen.shows(phrase) })
           or (has_revealed
-            and slide.is_one_step(earlier, at - 1)
+            and script.is_one_step(slide.marks, earlier, at - 1)
             and is_on_view(phrase, placed.pages, page, stage))
       }
     }
