@@ -12,6 +12,7 @@ const scraps: List<Text> = [
   "[[- ",
   "[[put: ",
   "[[put: -- a]]",
+  "[[under: a]]",
   "[[dim: a]]",
   "[[+ hide: a]]",
   "[[show: a]]",

@@ -239,6 +239,261 @@ test "words that only begin a little like markup need no backslash" with scenari
   })
 }
 
+fn expect_printed(command: Str, source: Str, expected: Str) {
+  with_tool(() => {
+    write_file("talk", source)
+    expect run_command("{command} talk") == CommandResult { stdout: expected }
+  })
+}
+
+test "three choices can be listed and then returned to, in words that aren't said" with scenarios {
+  source = """
+    [[size: 24x9]]
+    # Choices
+    We could [[put: - Close Mondays]] lock up one day a week, or [[- share a van]].
+    Take the first [[under: Mondays]]. It [[put: -- saves $61,000]] saves a lot.
+    [[dim: Mondays]] [[under: van]] [[+ put: -- saves $55,000]] The van saves less,
+    but [[-- hurts nobody]].
+
+    """
+  reading = """
+            Choices
+            ═══════
+
+            We could
+    ▶ 1     lock up one day a week, or
+    ▶ 2     share a van. Take the first. It
+    ▶ 3     saves a lot.
+    ▶ 4     The van saves less, but
+    ▶ 5     hurts nobody.
+
+    """
+  screens = """
+    ┌─ start ────────────────────┐
+    │  Choices                   │
+    │  ────────────────────────  │
+    │                            │
+    │                            │
+    │                            │
+    │                            │
+    │                            │
+    │                            │
+    │                            │
+    └────────────────────────────┘
+
+    ┌─ ▶ 1 ──────────────────────┐
+    │  Choices                   │
+    │  ────────────────────────  │
+    │                            │
+    │  • Close Mondays           │
+    │                            │
+    │                            │
+    │                            │
+    │                            │
+    │                            │
+    └────────────────────────────┘
+
+    ┌─ ▶ 2 ──────────────────────┐
+    │  Choices                   │
+    │  ────────────────────────  │
+    │                            │
+    │  • Close Mondays           │
+    │                            │
+    │                            │
+    │  • share a van             │
+    │                            │
+    │                            │
+    └────────────────────────────┘
+
+    ┌─ ▶ 3 ──────────────────────┐
+    │  Choices                   │
+    │  ────────────────────────  │
+    │                            │
+    │  • Close Mondays           │
+    │    – saves $61,000         │
+    │                            │
+    │  • share a van             │
+    │                            │
+    │                            │
+    └────────────────────────────┘
+
+    ┌─ ▶ 4 ──────────────────────┐
+    │  Choices                   │
+    │  ────────────────────────  │
+    │                            │
+    │~ • Close Mondays           │
+    │~   – saves $61,000         │
+    │                            │
+    │  • share a van             │
+    │    – saves $55,000         │
+    │                            │
+    └────────────────────────────┘
+
+    ┌─ ▶ 5 ──────────────────────┐
+    │  Choices                   │
+    │  ────────────────────────  │
+    │                            │
+    │~ • Close Mondays           │
+    │~   – saves $61,000         │
+    │                            │
+    │  • share a van             │
+    │    – saves $55,000         │
+    │    – hurts nobody          │
+    └────────────────────────────┘
+
+    """
+  expect_printed("read", source, reading)
+  expect_printed("deck", source, screens)
+}
+
+test "later points have their rows waiting, and show: doesn't bring them up" with scenarios {
+  source = """
+    [[size: 20x12]]
+    # Flour
+    [[+ - wheat]] [[+ -- white]] [[+ -- brown]] [[+ - rye]]
+    [[hide: wheat]] Not yet. [[show: wheat]] Back to it.
+    [[under: white]] [[--- strong]] and [[+ -- spelt]], and last [[+ - oats]].
+
+    """
+  expected = """
+    ┌─ start ────────────────┐
+    │  Flour                 │
+    │  ────────────────────  │
+    │                        │
+    │  • wheat               │
+    │    – white             │
+    │                        │
+    │    – brown             │
+    │                        │
+    │                        │
+    │  • rye                 │
+    │                        │
+    │                        │
+    └────────────────────────┘
+
+    ┌─ ▶ 1 ──────────────────┐
+    │  Flour                 │
+    │  ────────────────────  │
+    │                        │
+    │                        │
+    │                        │
+    │                        │
+    │                        │
+    │                        │
+    │                        │
+    │  • rye                 │
+    │                        │
+    │                        │
+    └────────────────────────┘
+
+    ┌─ ▶ 2 ──────────────────┐
+    │  Flour                 │
+    │  ────────────────────  │
+    │                        │
+    │  • wheat               │
+    │    – white             │
+    │                        │
+    │    – brown             │
+    │                        │
+    │                        │
+    │  • rye                 │
+    │                        │
+    │                        │
+    └────────────────────────┘
+
+    ┌─ ▶ 3 ──────────────────┐
+    │  Flour                 │
+    │  ────────────────────  │
+    │                        │
+    │  • wheat               │
+    │    – white             │
+    │      · strong          │
+    │    – brown             │
+    │    – spelt             │
+    │                        │
+    │  • rye                 │
+    │                        │
+    │  • oats                │
+    └────────────────────────┘
+
+    """
+  expect_printed("deck", source, expected)
+}
+
+test "going back turns to an earlier part, which is as it was left" with scenarios {
+  source = """
+    [[size: 20x6]]
+    # Plan
+    [[+ - mix]] and [[- bake]] [[+ -- hot]].
+    [[dim: mix]] [[+ dim: hot]] First, [[under: mix]] [[-- flour]] and [[+ -- water]].
+    Then [[under: bake]] [[-- an hour]].
+
+    """
+  expected = """
+    ┌─ start ────────────────┐
+    │  Plan                  │
+    │  ──────────────── 1/2  │
+    │                        │
+    │  • mix                 │
+    │                        │
+    │                        │
+    └────────────────────────┘
+
+    ┌─ ▶ 1 ──────────────────┐
+    │  Plan                  │
+    │  ──────────────── 2/2  │
+    │                        │
+    │  • bake                │
+    │    – hot               │
+    │                        │
+    └────────────────────────┘
+
+    ┌─ ▶ 2 ──────────────────┐
+    │  Plan                  │
+    │  ──────────────── 2/2  │
+    │                        │
+    │  • bake                │
+    │~   – hot               │
+    │                        │
+    └────────────────────────┘
+
+    ┌─ ▶ 3 ──────────────────┐
+    │  Plan                  │
+    │  ──────────────── 1/2  │
+    │                        │
+    │~ • mix                 │
+    │    – flour             │
+    │    – water             │
+    └────────────────────────┘
+
+    ┌─ ▶ 4 ──────────────────┐
+    │  Plan                  │
+    │  ──────────────── 2/2  │
+    │                        │
+    │  • bake                │
+    │~   – hot               │
+    │    – an hour           │
+    └────────────────────────┘
+
+    """
+  expect_printed("deck", source, expected)
+}
+
+test "an under: that's a mistake is refused at its own line" with scenarios {
+  (source, reason) = each(
+    (
+      "# Bread\nUse [[- flour]] and [[- water]].\nBack to [[under: flour]] the first,\nwhich is [[- white]].\n",
+      "one dash more",
+    ),
+    (
+      "# Bread\nUse [[- flour]]\nand [[under: water]] [[-- warm]]\n[[- water]].\n",
+      "no earlier phrase",
+    ),
+  )
+
+  with_tool(() => { expect refusal_of(source, 3).contains(reason) })
+}
+
 test "a step without a cue is only a warning" with scenarios {
   with_tool(() => {
     ran = run_command("deck -", input: "[[a]]\n[[show: a]]")

@@ -19,6 +19,8 @@ pub table Problem      | message: Str {
   markup_after_put     | `put: takes a line or a list item, and no other instruction. A joining + goes before it, as in [[+ put: - words]]. To keep this as text, put a backslash before its colon or its +: \:, \： or \+`
   put_after_dashes     | `put: goes before a list item's dashes, as in [[put: - words]]. To keep this one as text, write \:`
   no_parent            | "this point has no list item one level above it"
+  under_plain_line     | "this names a plain line, and points can only go under a list item"
+  under_without_point  | "the next phrase needs one dash more than the item that this under: names, and has to come before any other under: or heading"
   unknown_phrase       | "no earlier phrase on this slide has these words"
   ambiguous_phrase     | "several phrases on this slide have these words, so quote more of the one you mean"
   never_seen           | "this hides a phrase in the step that reveals it, so nobody would see it"

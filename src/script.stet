@@ -27,6 +27,7 @@ pub data Mark { line: Int, offset: Size, is_joined: Bool, action: Action, phrase
 
 // A slide that's still being read. Its phrases have no positions yet, so its marks have their
 // numbers in the sketch. `step_start` is the number of phrases that it had before its latest step.
+// `last_offset` is where its latest mark stands, even an `under:`, which isn't kept in `marks`.
 type Draft {
   line: Int,
   heading: Text,
@@ -34,6 +35,7 @@ type Draft {
   marks: List<Mark> = [],
   speech: Text = "",
   step_start: Size = 0,
+  last_offset: Size? = none,
 }
   claim @step_start <= @sketch.entries.size
   claim every mark in @marks { mark.phrase < @sketch.entries.size }
@@ -112,7 +114,7 @@ spec fn marked_by(token: Token) -> [Marked] {
 spec fn phrases_in(instruction: Instruction) -> [Marked] {
   match instruction {
     :phrase(dashes, text) | :put(dashes, text) => [:phrase(dashes, text)]
-    :change(_, _) => []
+    :change(_, _) | :under(_) => []
   }
 }
 
@@ -135,7 +137,10 @@ fn assemble(all_tokens: [Token]) -> Script {
       :size(_) => fail Mistake { line: token.line, problem: :late_size }
       :prose(text) if drafts.is_empty() and text.is_blank() => {}
       :paragraph_end if drafts.is_empty() => {}
-      :heading(heading) => drafts.push(Draft { line: token.line, heading })
+      :heading(heading) => {
+        if drafts.last() is some(ended) { ended.sketch.refuse_pending_return() }
+        drafts.push(Draft { line: token.line, heading })
+      }
       :mark(is_joined, instruction) => latest(edit drafts)
         .add_mark(token.line, is_joined, instruction, starts_word(all_tokens[at..]))
       :prose(text) => latest(edit drafts).add_prose(text, starts_word(all_tokens[at + 1..]))
@@ -143,7 +148,8 @@ fn assemble(all_tokens: [Token]) -> Script {
     }
   }
 
-  if drafts.is_empty() { fail Mistake { line: 1, problem: :empty_script } }
+  last = drafts.last() else fail Mistake { line: 1, problem: :empty_script }
+  last.sketch.refuse_pending_return()
   slides = drafts.map(draft => draft.finish())
   proof flat_map_same(slides, slide => slide.marked(), drafts, draft => draft.marked())
   Script { size: size else SlideSize {}, slides }
@@ -159,7 +165,7 @@ fn latest(edit drafts: List<Draft>) -> edit Draft {
 fn starts_word(ahead: [Token]) -> Bool {
   for token in ahead {
     match token.content {
-      :mark(_, :put(_, _) | :change(_, _)) => {}
+      :mark(_, :put(_, _) | :change(_, _) | :under(_)) => {}
       :mark(_, :phrase(_, _)) => return true
       :prose(text) => return punctuation.starts_word(text)
       :size(_) | :heading(_) | :paragraph_end => return false
@@ -180,10 +186,15 @@ fn Draft.add_mark(
 
   step_start = if is_joined { @step_start } else { @sketch.entries.size }
   offset = @next_mark_offset(is_before_word)
+  @last_offset = offset
   (action, phrase) = match instruction {
     :phrase(dashes, text) => (Action.say, @sketch.add(line, dashes, text))
     :put(dashes, text) => (Action.put, @sketch.add(line, dashes, text))
     :change(verb, words) => (Action.change(verb), @sketch.find(line, words))
+    :under(words) => {
+      @sketch.return_to(line, words)
+      return  // It's no step, and doesn't end the one before it.
+    }
   }
 
   if action is :change(:hide) and @sketch.has_family_from(phrase, step_start) {
@@ -199,7 +210,7 @@ fn Draft.add_mark(
 // strand one at the end of a line.
 fn Draft.next_mark_offset(self, is_before_word: Bool) -> Size {
   opening = punctuation.opening_at_end(@speech, is_before_word)
-  max(@speech.size - opening.size, @marks.last()?.offset else 0)
+  max(@speech.size - opening.size, @last_offset else 0)
 }
 
 // Punctuation that follows a mark with no words, as in `done [[dim: it]].`, goes back to the word
@@ -208,10 +219,11 @@ fn Draft.add_prose(edit self, text: Str, is_before_word: Bool) {
   claim @marked() == (old self).marked()
 
   closing = punctuation.closing_at_start(text, is_before_word)
-  follows_mark = @marks.last()?.offset == @speech.size
+  follows_mark = @last_offset == @speech.size
   if follows_mark and not closing.is_empty() and last_word_end(@speech) is some(word_end) {
     @speech.truncate(word_end)
     @speech.add(closing)
+    @last_offset = @speech.size
     for edit mark in reverse @marks {
       if mark.offset < word_end { break }
       mark.offset = @speech.size

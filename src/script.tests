@@ -1,3 +1,5 @@
+import ./mistake { Problem }
+
 // Returns the first slide's speech, with a | wherever a mark stands.
 fn marked_speech(source: Str) -> Text {
   slide = parse(source).slides[0]
@@ -132,4 +134,68 @@ test "wherever marks fall among a word's punctuation, no cue comes between them"
   (early_cues, late_cues) = ("|".repeat(outside + inside + word_marks), "|".repeat(late + last))
   expect marked_speech(source)
     == "|first{lead}{early_cues}{pair.opening}word{pair.closing}{late_cues} next"
+}
+
+// Returns the first slide's phrases from top to bottom, each with its dashes.
+fn outline_in(source: Str) -> Text {
+  parse(source).slides[0].outline.phrases.map(each => "-".repeat(each.dashes) + each.text).join(" ")
+}
+
+test "after under:, points nest as though its item had just been written" {
+  list = "[[- a]] [[-- b]] [[--- c]] [[-- d]] [[- e]]"
+  expect outline_in("{list} [[under: a]] [[-- x]] [[--- y]]") == "-a --b ---c --d --x ---y -e"
+  expect outline_in("{list} [[under: c]] [[put: ---- x]] [[--- y]] [[-- z]]")
+    == "-a --b ---c ----x ---y --d --z -e"
+  expect outline_in("{list} [[under: b]] [[--- x]] [[- y]] [[-- z]]")
+    == "-a --b ---c ---x --d -e -y --z"
+  expect outline_in("{list} [[under: a]] [[-- x]] [[y]]") == "-a --b ---c --d --x -e y"
+}
+
+test "an under: needs a point of its item next, or it's a mistake at its own line" {
+  rest = each(
+    "",
+    "[[dim: a]] words",
+    "[[x]]",
+    "[[- x]]",
+    "[[put: --- x]]",
+    "[[under: a]] [[-- x]]",
+    "[[under: unknown]]",
+    "# Next\n[[-- x]]",
+  )
+
+  expect parse("[[- a]] [[-- b]]\n[[under: a]]\n{rest}") fails Mistake {
+    line: 2,
+    problem: :under_without_point,
+  }
+}
+
+test "an under: has to name one earlier list item of its slide" {
+  (before, problem) = each(
+    ("[[- b]]\n", Problem.unknown_phrase),
+    ("[[- a]]\n# Next", Problem.unknown_phrase),
+    ("[[- a1]] [[- a2]]\n", Problem.ambiguous_phrase),
+    ("[[- a]] [[a]]\n", Problem.under_plain_line),
+  )
+
+  expect parse("{before}\n[[under: a]]\n[[- a]]") fails Mistake { line: 3, problem }
+}
+
+test "of two identical phrases, a name means the later in the script, though it's higher up" {
+  expect outline_in("[[- a]] [[- b]] [[-- x]] [[under: a]] [[-- x]] [[under: x]] [[--- y]]")
+    == "-a --x ---y -b --x"
+}
+
+test "an under: doesn't end the step in which a phrase can't vanish" {
+  under = each("[[under: a]]", "[[+ under: a]]")
+  expect parse("[[- a]] [[- b]] {under} [[+ hide: b]] [[-- c]]") fails Mistake {
+    problem: :never_seen,
+    ..,
+  }
+
+  expect parse("[[- a]] [[- b]] {under} [[-- c]] [[+ hide: a]]") fails Mistake {
+    problem: :never_seen,
+    ..,
+  }
+
+  expect parse("[[- a]] [[- b]] {under} [[-- c]] [[+ hide: b]]").slides[0].marks.size == 4
 }

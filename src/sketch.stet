@@ -16,7 +16,10 @@ fn Name.new(text: Str) -> Name {
   Name { spelling, key: unicode.name_key(spelling) }
 }
 
-pub type Sketch { pub readonly entries: List<Entry> = [] }
+// An `under:` that's still waiting for its point.
+type Return { line: Int, item: Size }
+
+pub type Sketch { pub readonly entries: List<Entry> = [], pending: Return? = none }
 
 // `positions` says where each entry is in the outline.
 pub data Arrangement { outline: Outline, positions: List<Size> }
@@ -36,7 +39,14 @@ pub fn Sketch.add(edit self, line: Int, dashes: Size, text: Str) -> Size {
   claim if fails { @entries == old @entries }
 
   var path = List<Size>()
-  if dashes >= 2 {
+  if @pending.take() is some(back) {
+    item = @entries[back.item]
+    if dashes != item.dashes + 1 {
+      fail Mistake { line: back.line, problem: :under_without_point }
+    }
+
+    path.extend(item.path)
+  } else if dashes >= 2 {
     before = @entries.last() else fail Mistake { line, problem: :no_parent }
     if before.dashes < dashes - 1 { fail Mistake { line, problem: :no_parent } }
     path.extend(before.path[..dashes - 1])
@@ -45,6 +55,22 @@ pub fn Sketch.add(edit self, line: Int, dashes: Size, text: Str) -> Size {
   path.push(@entries.size)
   @entries.push(Entry { line, dashes, text, name: Name(text), path })
   @entries.size - 1
+}
+
+// Goes back to the item that `words` names, so that the next entry is a point of it.
+pub fn Sketch.return_to(edit self, line: Int, words: Str) {
+  claim @entries == old @entries
+
+  @refuse_pending_return()
+  item = @find(line, words)
+  if @entries[item].dashes == 0 { fail Mistake { line, problem: :under_plain_line } }
+  @pending = Return { line, item }
+}
+
+pub fn Sketch.refuse_pending_return(self) {
+  if @pending is some(back) {
+    fail Mistake { line: back.line, problem: :under_without_point }
+  }
 }
 
 // Whether any entry from number `start` on is `head` itself, or is nested somewhere under it.

@@ -186,7 +186,8 @@ fn steps_of(slide: Slide, placed: Layout) -> List<Step> {
   steps
 }
 
-// The page is turned only to show a phrase, and never to dim or hide one.
+// The page is turned only to show a phrase, and never to dim or hide one. A new phrase starts on
+// its own page, even if this one repeats it above its later points.
 fn page_for(mark: Mark, current: Size, placed: Layout) -> Size {
   match mark.action {
     :change(:dim | :hide) => current

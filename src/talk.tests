@@ -60,3 +60,27 @@ test "a step that changes nothing on the screen is no advance, and its words are
 }
 
 test "a heading is an advance even if it repeats the last" { expect screens("# H\n# H").size == 2 }
+
+test "under: is no step, and a joined mark after it joins the step before it" {
+  under = each("[[under: a]]", "[[+ under: a]]")
+  expect screens("[[- a]] [[- b]] {under} [[-- c]]") == ["", "a", "a b", "a c b"]
+  expect screens("[[- a]] [[- b]] {under} [[+ -- c]]") == ["", "a", "a c b"]
+  expect play(script.parse("[[- a]] {under} [[-- c]]")).idle_lines.is_empty()
+}
+
+test "showing an item doesn't bring up the points that are still to come" {
+  expect screens("[[+ - a]] [[+ -- b]] [[+ -- c]] [[hide: a]] [[show: a]] [[under: b]] [[--- d]]")
+    == ["a b c", "", "a b c", "a b d c"]
+}
+
+test "joined marks take another advance each time they change part" {
+  expect screens(
+    "{small}[[- p]] [[+ - q]] [[+ under: p]] [[+ -- a]] [[+ -- b]] [[+ under: q]] [[+ -- c]]"
+  ) == ["", "p", "q", "p a b", "q c"]
+}
+
+test "a new phrase turns to the first part that has it, even if this one repeats it" {
+  source = "[[size: 16x8]]\n# H\n[[+ - p]] [[- q]] [[under: p]] [[-- a]]"
+  expect screens("{source} [[--- b]] [[+ --- c]] [[+ --- d]] [[--- e]]")
+    == ["p", "p q", "p a", "p a b c d", "p a e q"]
+}

@@ -9,6 +9,7 @@ pub type Instruction =
   | phrase(dashes: Size, text: Text)  // A list item has a dash for each level, and a line has none.
   | put(dashes: Size, text: Text)     // a phrase that's shown without being said
   | change(verb: Verb, words: Text)
+  | under(words: Text)
 
 // A size leaves room for a heading and one short item, and is no larger than a terminal could be.
 pub type Columns = Int where 16 <= it <= 1000
@@ -224,6 +225,7 @@ fn read_instruction(line: Int, body: Str) -> Instruction {
     if after_verb(body, verb.name) is some(words) { return :change(verb, read_name(line, words)) }
   }
 
+  if after_verb(body, "under") is some(words) { return :under(read_name(line, words)) }
   if after_verb(body, "put") is some(words) { return read_put(line, words) }
 
   (dashes, text) = read_phrase(line, body)
@@ -270,7 +272,7 @@ fn resembles_instruction(text: Str) -> Bool {
   (before, from_colon) = unicode.split_prefix_where(text, c => c is not ':' | '：')
   if from_colon.is_empty() { return false }
   name = unicode.trim(without_invisibles(before)).lower_ascii()
-  name is "size" | "put" or Verb.from_name(name) is not none
+  name is "size" | "put" | "under" or Verb.from_name(name) is not none
 }
 
 // Whether the text begins as `-water`, `+- water` and `– white` do, and not as `-5` or a lone dash.

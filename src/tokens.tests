@@ -22,6 +22,7 @@ test "each kind of mark" {
   expect first("[[dim:item]]") == :mark(false, :change(:dim, "item"))
   expect first("[[+ hide: item]]") == :mark(true, :change(:hide, "item"))
   expect first("[[show: item]]") == :mark(false, :change(:show, "item"))
+  expect first("[[under: item]]") == :mark(false, :under("item"))
   expect first("[[put:a line]]") == :mark(false, :put(0, "a line"))
   expect first("[[+ put: --\n point ]]") == :mark(true, :put(2, "point"))
 }
@@ -81,7 +82,7 @@ test "a mark needs words" {
 }
 
 test "an instruction needs a name" {
-  inside = each("dim:", "+ show: \u{200b}")
+  inside = each("dim:", "under:", "+ show: \u{200b}")
   expect split("[[{inside}]]") fails Mistake { line: 1, problem: :empty_instruction }
 }
 
@@ -101,6 +102,7 @@ test "a mistyped mark is refused at the line where it opens" {
     ("+\n–\na", Problem.mistyped_signs),
     ("++ i", Problem.mistyped_signs),
     ("Put: a", Problem.mistyped_instruction),
+    ("under : a", Problem.mistyped_instruction),
     ("put:\n-a", Problem.mistyped_signs),
     ("put:\n+ a", Problem.markup_after_put),
     ("put: size: 40x10", Problem.markup_after_put),
@@ -121,6 +123,7 @@ test "what follows a list item's dashes and space is mistyped only if it's exact
     "Put: a",
     "put : a",
     "put：a",
+    "under: a",
   )
   expect first("[[- {words}]]") == :mark(false, :phrase(1, words))
   expect first("[[put: - {words}]]") == :mark(false, :put(1, words))
@@ -184,6 +187,7 @@ test "markup means what it looks like, whatever its spaces are" (
     "[[^s^h^o^w^:a]]",
     "[[_^p^u^t^:^_a]]",
     "[[+_put:^-^-_a]]",
+    "[[_^u^n^d^e^r^:^_a]]",
     "[[_^s^i^z^e^:_^20x6^_]]",
   )
 
