@@ -16,6 +16,7 @@ pub type Action =
   | phrase(is_joined: Bool, dashes: Small, length: Small)
   | put(is_joined: Bool, dashes: Small, length: Small, opens_word: Bool)
   | change(verb: Verb, is_joined: Bool, back: u8, opens_word: Bool)
+  | under(is_joined: Bool, back: u8, opens_word: Bool)
 
 // What separates an action from the one before it.
 pub type Gap = prose | space | line_break | paragraph
@@ -34,8 +35,8 @@ pub table Punctuation | opening: Str | closing: Str {
 
 pub data Move { gap: Gap, action: Action, punctuation: Punctuation }
 
-// Every word of a generated phrase is unique, so it can be found in the output. `parent` is a
-// position on the same slide.
+// Every word of a generated phrase is unique, so it can be found in the output. A slide has its
+// phrases in the order of the script, and `parent` is a position among them.
 pub data Phrase { words: List<Text>, dashes: Int, parent: Int?, is_joined: Bool, is_said: Bool }
 
 // Where a mark or a heading stands: its line in the script, and how many words are spoken before
@@ -53,7 +54,7 @@ pub data Slide {
 
 // `paragraph_start` is a position in `spoken`. `unseen` has the phrases that the latest step
 // reveals. `refused` has the scripts that she'd have had by hiding one of those in the same step,
-// each of which ends with that mark.
+// each of which ends with that mark. `returned_to` is the item that the next phrase goes under.
 pub data Author {
   columns: Int,
   rows: Int,
@@ -63,6 +64,7 @@ pub data Author {
   slides: List<Slide> = [],
   unseen: List<Int> = [],
   refused: List<Text> = [],
+  returned_to: Int? = none,
 }
 
 pub fn write_talk(columns: Int, rows: Int, moves: [Move]) -> Author {
@@ -77,10 +79,12 @@ pub fn write_talk(columns: Int, rows: Int, moves: [Move]) -> Author {
         author.add_put(is_joined, dashes, length, around, opens_word)
       :change(verb, is_joined, back, opens_word) =>
         author.add_change(verb, is_joined, back, around, opens_word)
+      :under(is_joined, back, opens_word) => author.add_under(is_joined, back, around, opens_word)
     }
   }
 
   author.add_gap(:prose)
+  author.finish_return()
   author
 }
 
@@ -90,12 +94,13 @@ pub fn crowding_moves(seed: u64) -> List<Move> {
   for _ in 0..40 {
     is_joined = rng.chance(0.35)
     back = u8(rng.below(if rng.chance(0.5) { 4 } else { 40 }))
-    action: Action = match rng.below(30) {
+    action: Action = match rng.below(36) {
       _ if moves.is_empty() => :heading(pick(edit rng, Title.all))
       0 => :heading(pick(edit rng, Title.all))
       1..=14 => :change(pick(edit rng, Verb.all), is_joined, back, rng.chance(0.3))
       15..=19 => :phrase(is_joined, rng.below(2), rng.below(4))
       20..=22 => :put(is_joined, rng.below(4), rng.below(4), rng.chance(0.3))
+      23..=28 => :under(is_joined, back, rng.chance(0.3))
       else => :phrase(is_joined, 2 + rng.below(2), rng.below(4))
     }
 
@@ -115,6 +120,30 @@ fn pick<T: Copy>(edit rng: random.Rng, choices: [T]) -> T { choices[rng.below(ch
 pub fn Slide.is_under(self, at: Int, target: Int) -> Bool {
   at == target or (@phrases[at].parent is some(parent) and @is_under(parent, target))
 }
+
+// Returns the phrases from top to bottom: each is followed by its points, in the order she marked
+// them.
+pub fn Slide.from_top(self, parent: Int? = none) -> List<Int> {
+  var order = List<Int>()
+  for at, phrase in @phrases {
+    if phrase.parent == parent { order += [Int(at)] + @from_top(at) }
+  }
+
+  order
+}
+
+// Returns a script of the same slides that never goes back, and says every phrase.
+pub fn Author.top_to_bottom(self) -> Text {
+  var source = "[[size: {@columns}x{@rows}]]"
+  for slide in @slides {
+    source.add("\n# {slide.heading.join(" ")}\n")
+    for at in slide.from_top() { source.add("[[{slide.phrases[at].markup()}]]") }
+  }
+
+  source
+}
+
+fn Phrase.markup(self) -> Text { "{"-".repeat(@dashes)} {@words.join(" ")}" }
 
 fn Author.here(self) -> Spot { Spot { line: @source.count("\n") + 1, word: @spoken.size } }
 fn Author.slide(self) -> edit Slide { @slides[@slides.size - 1] }
@@ -142,6 +171,7 @@ fn Author.add_gap(edit self, gap: Gap) {
 }
 
 fn Author.add_heading(edit self, title: Title) {
+  @finish_return()
   heading = List.filled_by(title.word_count, at => "H{@slides.size}word{at}")
   @source.add("\n")
   @slides.push(Slide { spot: @here(), heading })
@@ -188,20 +218,54 @@ fn Author.mark_phrase(
 ) -> List<Text> {
   @open_talk()
   phrases = @slide().phrases
-  dashes = min(wanted_dashes, (phrases.last()?.dashes else 0) + 1)
+  latest = @returned_to else phrases.size - 1
+  deepest = (phrases.get(latest)?.dashes else 0) + 1
+  dashes = if @returned_to.take() is none { min(wanted_dashes, deepest) } else { deepest }
   parent = if dashes > 1 {
-    phrases.find_last_where(each => each.dashes == dashes - 1)
+    @slide()
+      .from_top()
+      .first_where(at => phrases[at].dashes == dashes - 1 and @slide().is_under(latest, at))
   } else {
     none
   }
 
   number = @slides.sum(slide => slide.phrases.size)
   words = List.filled_by(length + 1, at => "w{number}x{at}")
-  inside = "{if is_said { "" } else { "put: " }}{"-".repeat(dashes)} {words.join(" ")}"
-  @add_mark(is_joined, :show, phrases.size, inside)
+  phrase = Phrase { words, dashes, parent, is_joined, is_said }
+  @add_mark(
+    is_joined,
+    :show,
+    phrases.size,
+    if is_said { phrase.markup() } else { "put: {phrase.markup()}" },
+  )
   @unseen.push(phrases.size)
-  @slide().phrases.push(Phrase { words, dashes, parent, is_joined, is_said })
+  @slide().phrases.push(phrase)
   words
+}
+
+// No generated point has more than three dashes, so that the tallest of them fit.
+fn Author.add_under(edit self, is_joined: Bool, back: u8, around: Punctuation, opens_word: Bool) {
+  if @slides.is_empty() { return }
+
+  @finish_return()
+  phrases = @slide().phrases
+  items = @slide().from_top().filter(at => phrases[at].dashes is 1 | 2)
+  if items.is_empty() { return }
+
+  item = items[Int(back) % items.size]
+  if opens_word { @source.add(around.opening) }
+  @source.add("[[{if is_joined { "+ " } else { "" }}under: {phrases[item].words[0]}]]")
+  @close_silent_mark(around, opens_word)
+  @returned_to = item
+}
+
+// Writes the point that an under: is still waiting for.
+fn Author.finish_return(edit self) {
+  if @returned_to is none { return }
+
+  @add_gap(:space)
+  @add_phrase(false, 2, 0, :bare)
+  @add_gap(:space)
 }
 
 fn Author.add_change(

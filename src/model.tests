@@ -34,8 +34,9 @@ pub fn first_misfit(author: Author) -> Mistake? {
       return Mistake { line: slide.spot.line, problem: :heading_too_big }
     }
 
-    for mark in slide.marks {
-      if not sheet.fits(sheet.parents_of(mark.target) + [mark.target]) {
+    for at in slide.from_top() {
+      if not sheet.fits(sheet.parents_of(at) + [at]) {
+        mark = slide.marks.first_where(each => each.target == at) else panic("never marked")
         return Mistake { line: mark.spot.line, problem: :too_tall }
       }
     }
@@ -63,18 +64,22 @@ type Player {
 }
 
 fn Player.follow(edit self, mark: Mark, edit expected: Expected) {
-  turns = mark.verb is :show and not @parts[@part].has(mark.target)
+  is_new = mark.target == @looks.size
+  home = @parts.find_where(part => part.has(mark.target)) else panic("on no part")
+  turns = if is_new {
+    home != @part
+  } else {
+    mark.verb is :show and not @parts[@part].has(mark.target)
+  }
+
   if not mark.is_joined or (turns and @step_shows) {
     @end_step(edit expected)
     (@step, @step_shows) = (mark.spot, false)
   }
 
-  if turns {
-    @part = @parts.find_where(part => part.has(mark.target)) else panic("on no part")
-  }
-
+  if turns { @part = home }
   if mark.verb is :show { @step_shows = true }
-  if mark.target == @looks.size { @looks.push(:hidden) }
+  if is_new { @looks.push(:hidden) }
   for at in 0..@looks.size {
     is_named = @sheet.slide.is_under(at, mark.target)
     is_above = @sheet.slide.is_under(mark.target, at)
@@ -147,7 +152,7 @@ fn Sheet.block(self, at: Int) -> List<Text> {
 
 fn Sheet.parts(self) -> List<List<Int>> {
   var parts: List<List<Int>> = [[]]
-  for at in 0..@slide.phrases.size {
+  for at in @slide.from_top() {
     if not @fits(parts[parts.size - 1] + @kept_together(at)) { parts.push(@parents_of(at)) }
     parts[parts.size - 1].push(at)
   }
@@ -157,16 +162,14 @@ fn Sheet.parts(self) -> List<List<Int>> {
 
 // An item stays with all of its points if they fit on one part, and otherwise with its first.
 fn Sheet.kept_together(self, at: Int) -> List<Int> {
-  family = @positions().filter(each => @slide.is_under(each, at))
+  family = @slide.from_top().filter(each => @slide.is_under(each, at))
   if family.size == 1 or @fits(@parents_of(at) + family) { return family }
-  [at] + @kept_together(at + 1)
+  [at] + @kept_together(family[1])
 }
 
 fn Sheet.parents_of(self, at: Int) -> List<Int> {
-  @positions().filter(each => each != at and @slide.is_under(at, each))
+  @slide.from_top().filter(each => each != at and @slide.is_under(at, each))
 }
-
-fn Sheet.positions(self) -> List<Int> { List.filled_by(@slide.phrases.size, at => Int(at)) }
 
 fn Sheet.fits(self, part: [Int]) -> Bool {
   @header(1, 1).size + part.sum(at => @block(at).size) <= @rows

@@ -88,6 +88,21 @@ fn check_rules(author: Author) {
     expect said.has(first) and (phrase.is_joined or said[0] == first)
   }
 
+  // No phrase comes up until all that's before its step has been said.
+  for slide in author.slides {
+    var step = slide.spot
+    for mark in slide.marks {
+      if not mark.is_joined { step = mark.spot }
+      if slide.marks.first_where(each => each.target == mark.target) != mark { continue }
+      word = slide.phrases[mark.target].words[0]
+      cue = screens.find_where(screen => screen.places.has(word)) else panic("never shown")
+      expect step.word <= passages[..cue].sum(words => words.size) <= mark.spot.word
+    }
+  }
+
+  // Going back changes only when things appear.
+  expect places_in(author.source) == places_in(author.top_to_bottom())
+
   beats = talk.play(script.parse(author.source)).beats
   for cue, screen in screens {
     expect not screen.rows.any(row => row.contains("secret"))
@@ -119,6 +134,18 @@ fn check_rules(author: Author) {
       }
     }
   }
+}
+
+// Returns every line that's ever shown, with its slide, its part and its row.
+fn places_in(source: Str) -> Set<(Int, Int, Int, Text)> {
+  var places = Set<(Int, Int, Int, Text)>()
+  for beat in talk.play(script.parse(source)).beats {
+    for row, line in beat.screen.lines {
+      if line.text != "" { places.add((beat.slide, beat.screen.page, row, line.text)) }
+    }
+  }
+
+  places
 }
 
 test "any jumble is refused with a line, or fits its slides and has its cues" (picks: List<Scrap>) {

@@ -169,6 +169,16 @@ test "an under: needs a point of its item next, or it's a mistake at its own lin
   }
 }
 
+test "punctuation beside under: is treated as beside dim:" {
+  left = each("", " so ", " so \"", " so—“", " l'", "\n\n", " [[put: - c]] ")
+  right = each("", ". ", ".", ".NET ", "\" ", "« oui » ", "[[show: a]], ", " [[show: a]]. ")
+  with_dim = parse("[[- a]]{left}[[dim: a]]{right}[[-- b]]").slides[0]
+  with_under = parse("[[- a]]{left}[[under: a]]{right}[[-- b]]").slides[0]
+  expect with_under.speech == with_dim.speech
+  expect with_under.marks.map(mark => mark.offset)
+    == with_dim.marks.filter(mark => mark.action != :change(:dim)).map(mark => mark.offset)
+}
+
 test "an under: has to name one earlier list item of its slide" {
   (before, problem) = each(
     ("[[- b]]\n", Problem.unknown_phrase),
