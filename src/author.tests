@@ -162,7 +162,7 @@ fn Author.add_gap(edit self, gap: Gap) {
       @spoken.push(word)
     }
     :space => @source.add(" ")
-    :line_break if not @source.ends_with("\n") => @source.add("\n")
+    :line_break if not @source.trim_chars(" ").ends_with("\n") => @source.add("\n")
     :line_break | :paragraph => {
       @source.add("\n\n")
       @paragraph_start = @spoken.size

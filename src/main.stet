@@ -1,4 +1,4 @@
-// slides deck|read|present SCRIPT
+// slides deck|read [--notes]|present SCRIPT
 import cli
 import io
 import system
@@ -11,9 +11,14 @@ import ./talk { Talk }
 
 // Makes slides from the marked phrases of a talk. SCRIPT is a file, or - for standard input.
 type Command =
-  | deck(script: cli.FileOrDash)     // print every screen, one for each advance
-  | read(script: cli.FileOrDash)     // print the reading copy, with a numbered cue for each advance
+  | deck(script: cli.FileOrDash)  // print every screen, one for each advance
+  // print the reading copy, with a numbered cue for each advance
+  | read(script: cli.FileOrDash, ReadOptions)
   | present(script: cli.FileOrDash)  // show the slides: space advances, left goes back and q quits
+
+data ReadOptions {
+  notes: Bool,  // say above each cue what it puts, dims, hides or shows
+}
 
 Command is cli.Cli
 
@@ -25,7 +30,7 @@ const exit_interrupted: u8 = 130  // as a shell reports Ctrl-C
 fn main() -> u8 {
   command = cli.read<Command>("slides") catch e { return cli.report(e) }
   file = match command {
-    :deck(named) | :read(named) | :present(named) => named
+    :deck(named) | :read(named, _) | :present(named) => named
   }
 
   played = load(file) catch e {
@@ -37,7 +42,7 @@ fn main() -> u8 {
 
   match command {
     :deck(_) => print(deck.format(played))
-    :read(_) => print(reading_copy.format(played))
+    :read(_, options) => print(reading_copy.format(played, with_notes: options.notes))
     :present(_) => present(played)
   }
 }

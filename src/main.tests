@@ -239,10 +239,10 @@ test "words that only begin a little like markup need no backslash" with scenari
   })
 }
 
-fn expect_printed(command: Str, source: Str, expected: Str) {
+fn expect_printed(command: Str, source: Str, expected: Str, stderr: Str = "") {
   with_tool(() => {
     write_file("talk", source)
-    expect run_command("{command} talk") == CommandResult { stdout: expected }
+    expect run_command("{command} talk") == CommandResult { stdout: expected, stderr }
   })
 }
 
@@ -477,6 +477,53 @@ test "going back turns to an earlier part, which is as it was left" with scenari
 
     """
   expect_printed("deck", source, expected)
+}
+
+test "read --notes says what each cue does" with scenarios {
+  source = """
+    # Choices
+    [[+ put: Three ways to save eight percent, none of which the staff or the readers will like]]
+    We could [[put: - Close Mondays]] lock up one day a week, or [[- share a van]].
+    [[dim: MONDAYS]] [[+ under: van]] [[+ put: -- saves $55,000]] I like the van.
+    [[dim: Mondays]] I really do. So not the first [[hide: Mondays]].
+
+    # Vote
+    [[+ put: Put\\: yes]] Please.
+
+    """
+  expected = """
+      put   Three ways to save eight percent, none of which the staff or the
+      …     readers will like
+            Choices
+            ═══════
+
+            We could
+      put   Close Mondays
+    ▶ 1     lock up one day a week, or
+    ▶ 2     share a van.
+      dim   Close Mondays
+      put   saves $55,000
+    ▶ 3     I like the van. I really do. So not the first.
+      hide  Close Mondays
+    ▶ 4
+
+      put   Put: yes
+    ▶ 5     Vote
+            ════
+
+            Please.
+
+    """
+  warning = "talk:5: warning: this step changes nothing on the screen, so it has no cue\n"
+  expect_printed("read --notes", source, expected, stderr: warning)
+}
+
+test "only read takes --notes" with scenarios {
+  command = each("deck", "present")
+  with_tool(() => {
+    ran = run_command("{command} --notes bread")
+    expect ran.exit_code == 2 and ran.stdout == "" and ran.stderr.contains("--notes")
+  })
 }
 
 test "an under: that's a mistake is refused at its own line" with scenarios {

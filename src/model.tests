@@ -6,7 +6,7 @@ import ./mistake { Mistake }
 type Look = hidden | dim | bright
 
 // A screen's rows begin with the deck's margin. It comes up after `word` words have been spoken.
-pub data Screen { rows: List<Text>, word: Int }
+pub data Screen { rows: List<Text>, word: Int, notes: List<Text> }
 
 pub data Expected { screens: List<Screen> = [], warned_lines: List<Int> = [] }
 
@@ -48,8 +48,19 @@ pub fn first_misfit(author: Author) -> Mistake? {
 // Returns the words that are read at the start, and then after each cue.
 pub fn Expected.passages(self, spoken: [Text]) -> List<List<Text>> {
   List.filled_by(@screens.size, at => {
-    copy spoken[@screens[at].word..@screens.get(at + 1)?.word else spoken.size]
+    as_printed(spoken[@screens[at].word..@screens.get(at + 1)?.word else spoken.size])
   })
+}
+
+// Punctuation from a long run of silent marks can make a word wider than a row, which is split.
+pub fn as_printed(words: [Text]) -> List<Text> {
+  var printed = List<Text>()
+  for word in words {
+    chars = word.char_list()
+    for piece in chars.chunks(64) { printed.push(piece.map(c => "{c}").join("")) }
+  }
+
+  printed
 }
 
 // `looks` has an entry for each phrase that has been written so far.
@@ -60,6 +71,7 @@ type Player {
   part: Int = 0,
   looks: List<Look> = [],
   step_shows: Bool = false,
+  step_notes: List<Text> = [],
   last_seen: (Int, List<Text>)? = none,
 }
 
@@ -74,7 +86,12 @@ fn Player.follow(edit self, mark: Mark, edit expected: Expected) {
 
   if not mark.is_joined or (turns and @step_shows) {
     @end_step(edit expected)
-    (@step, @step_shows) = (mark.spot, false)
+    (@step, @step_shows, @step_notes) = (mark.spot, false, [])
+  }
+
+  phrase = @sheet.slide.phrases[mark.target]
+  if not (is_new and phrase.is_said) {
+    @step_notes.push("{if is_new { "put" } else { mark.verb.name }} {phrase.words.join(" ")}")
   }
 
   if turns { @part = home }
@@ -108,7 +125,7 @@ fn Player.end_step(edit self, edit expected: Expected) {
   if @last_seen == (@part, rows) {
     expected.warned_lines.push(@step.line)
   } else {
-    expected.screens.push(Screen { rows, word: @step.word })
+    expected.screens.push(Screen { rows, word: @step.word, notes: @step_notes })
   }
 
   @last_seen = (@part, rows)

@@ -57,6 +57,32 @@ pub fn passages_in(printed: Str) -> List<List<Text>> {
   passages
 }
 
+// Returns the notes at the top, and then those directly above each cue, with their rows joined up.
+// Taking them out has to leave exactly the plain copy.
+pub fn read_notes(source: Str) -> List<List<Text>> {
+  played = talk.play(script.parse(source))
+  var notes: List<List<Text>> = [[]], waiting = List<Text>(), rest = List<Text>()
+  for line in reading_copy.format(played, with_notes: true).split('\n') {
+    if line.strip_prefix("  …     ") is some(more) {
+      waiting[waiting.size - 1].add(" {more}")
+    } else if ["  put   ", "  dim   ", "  hide  ", "  show  "].any(verb => line.starts_with(verb)) {
+      waiting.push(line.words().list().join(" "))
+    } else {
+      if line.starts_with("▶") {
+        notes.push([])
+      } else {
+        expect waiting.is_empty() or rest.is_empty()
+      }
+
+      notes[notes.size - 1].append(replace(edit waiting, []))
+      rest.push(line)
+    }
+  }
+
+  expect rest.join("\n") == reading_copy.format(played)
+  notes
+}
+
 // Returns the heading with the rule under it, if the screen has those.
 pub fn Shown.header(self) -> List<Text>? {
   copy @rows[..=try @rows.find_where(row => row.contains("─"))]

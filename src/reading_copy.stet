@@ -1,5 +1,5 @@
 // Prints the talk for the speaker to read, with each cue in the margin. Her own words are always
-// indented, so nothing that she writes can be taken for a cue.
+// indented, so nothing that she writes can be taken for a cue or a note.
 import unicode
 import ./deck
 import ./talk { Beat, Talk }
@@ -10,15 +10,32 @@ const text_columns = 64
 
 data Row { cue: Int?, text: Text }
 
-pub fn format(played: Talk) -> Text {
+pub fn format(played: Talk, with_notes: Bool = false) -> Text {
   var page = ""
   for row in rows_of(played.beats) {
+    if with_notes and row.cue is some(cue) { page.add(format_notes(played.beats[cue])) }
     label = if row.cue is some(cue) { "{deck.cue_label(cue)} " } else { "" }
-    page.add((unicode.pad_end(label, margin_columns) + row.text).trim_end())
-    page.add("\n")
+    page.add(format_row(label, row.text))
   }
 
-  "{page.trim_chars("\n")}\n"
+  // These are added last, or they'd keep blank rows at the top that the plain copy doesn't have.
+  opening_notes = if with_notes { format_notes(played.beats[0]) } else { "" }
+  "{opening_notes}{page.trim_chars("\n")}\n"
+}
+
+fn format_row(label: Str, text: Str) -> Text {
+  "{(unicode.pad_end(label, margin_columns) + text).trim_end()}\n"
+}
+
+fn format_notes(beat: Beat) -> Text {
+  var rows = ""
+  for note in beat.notes {
+    for at, text in wrap(note.phrase, text_columns) {
+      rows.add(format_row(if at == 0 { "  {note.verb}" } else { "  …" }, text))
+    }
+  }
+
+  rows
 }
 
 fn rows_of(beats: [Beat]) -> List<Row> {

@@ -1,8 +1,8 @@
 import ./printouts { read_copy }
 import ./script
 
-fn lines_of(source: Str) -> List<Text> {
-  format(talk.play(script.parse(source))).lines().map(line => "{line}")
+fn lines_of(source: Str, with_notes: Bool = false) -> List<Text> {
+  format(talk.play(script.parse(source)), with_notes).lines().map(line => "{line}")
 }
 
 test "a cue starts a new line, at the place of its mark" {
@@ -70,4 +70,23 @@ test "each word is read by itself, wherever its spaces fall" (sayings: List<(Say
 
 test "punctuation or the rest of a word can still touch a phrase" {
   expect lines_of("[[ flour ]], [[+ egg]]s") == ["▶ 1     flour, eggs"]
+}
+
+test "notes at the very top neither add a blank row nor take one away" {
+  expect lines_of("[[+ put: a]]\n\nHello", with_notes: true) == ["  put   a", "        Hello"]
+  expect lines_of("[[+ put: a]] [[dim: a]]", with_notes: true) == ["  put   a", "  dim   a", "▶ 1"]
+  expect lines_of("[[+ put: a]]") == [""]
+  expect lines_of("[[+ put: a]]", with_notes: true) == ["  put   a", ""]
+}
+
+test "joined marks that take two advances have each note above its own cue" {
+  expect lines_of(
+    "[[size: 16x4]] [[put: a]] [[+ put: b]] [[+ dim: a]] [[+ put: c]] [[+ show: a]]",
+    with_notes: true,
+  ) == ["  put   a", "  put   b", "  dim   a", "▶ 1", "  put   c", "▶ 2", "  show  a", "▶ 3"]
+}
+
+test "punctuation that goes back to a word can make it wide enough to be split" {
+  expect lines_of("[[put: a]]!\n".repeat(65)).first_items(2)
+    == ["▶ 1     {"!".repeat(64)}", "        !"]
 }

@@ -3,7 +3,7 @@ import ./author { Author, Move, crowding_moves, write_talk }
 import ./jumbles { Scrap, Setting, jumble, text_of }
 import ./mistake { Mistake }
 import ./model
-import ./printouts { read_copy, read_deck }
+import ./printouts { read_copy, read_deck, read_notes }
 import ./script
 import ./talk
 
@@ -55,12 +55,21 @@ test "a step can't hide what it reveals" (seed: u64) {
   }
 }
 
-// Compares every row of every screen, the place of every cue, and the line of every warning.
+// Compares every row of every screen, the place of every cue, the notes, and the line of every
+// warning.
 fn check_against_model(author: Author) {
   expected = model.perform(author)
   screens = read_deck(author.source, author.columns, author.rows)
   expect screens.map(screen => screen.rows) == expected.screens.map(screen => screen.rows)
   expect read_copy(author.source) == expected.passages(author.spoken)
+
+  // The opening notes run into those of the first cue if there's nothing to read between them.
+  var notes = expected.screens.map(screen => screen.notes)
+  if notes.size > 1 and expected.screens[1].word == 0 {
+    notes[1] = replace(edit notes[0], []) + notes[1]
+  }
+
+  expect read_notes(author.source) == notes
   expect talk.play(script.parse(author.source)).idle_lines == expected.warned_lines
 }
 
@@ -72,7 +81,7 @@ fn check_rules(author: Author) {
   // Each advance has one cue, and the copy has all of her words.
   expect passages.size == screens.size
   for cue in 1..screens.size { expect screens[cue].label == "▶ {cue}" }
-  expect passages.flat_map(words => words) == author.spoken
+  expect passages.flat_map(words => words) == model.as_printed(author.spoken)
 
   // A phrase comes up at the last cue before she says it, which is next to it unless it's joined.
   // One that's put comes up too, and she never says it.
@@ -91,12 +100,14 @@ fn check_rules(author: Author) {
   // No phrase comes up until all that's before its step has been said.
   for slide in author.slides {
     var step = slide.spot
-    for mark in slide.marks {
+    for at, mark in slide.marks {
       if not mark.is_joined { step = mark.spot }
-      if slide.marks.first_where(each => each.target == mark.target) != mark { continue }
+      if slide.marks[..at].any(earlier => earlier.target == mark.target) { continue }
       word = slide.phrases[mark.target].words[0]
       cue = screens.find_where(screen => screen.places.has(word)) else panic("never shown")
-      expect step.word <= passages[..cue].sum(words => words.size) <= mark.spot.word
+      words_before = passages[..cue].sum(words => words.size)
+      expect words_before >= model.as_printed(author.spoken[..step.word]).size
+      expect words_before <= model.as_printed(author.spoken[..mark.spot.word]).size
     }
   }
 
@@ -155,7 +166,7 @@ test "any jumble is refused with a line, or fits its slides and has its cues" (p
     return
   }
 
-  expect read_copy(source).size == screens.size
+  expect read_copy(source).size == screens.size and read_notes(source).size == screens.size
 }
 
 // Writes text on one line, so that none of it is markup.

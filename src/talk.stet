@@ -10,15 +10,20 @@ pub data Line { text: Text, role: Role, is_dim: Bool = false }
 // `page` says which part of its slide this shows.
 pub data Screen { page: Size, lines: List<Line> }
 
-// A beat lasts from one advance to the next. `heading` is set if it opens its slide.
-pub data Beat { slide: Size, screen: Screen, heading: Text?, speech: Text }
+// What a mark does that isn't said: its verb, and the whole phrase that it puts or names.
+pub data Note { verb: Text, phrase: Text }
+
+// A beat lasts from one advance to the next. `heading` is set if it opens its slide, and `notes`
+// are for the advance that begins it.
+pub data Beat { slide: Size, screen: Screen, heading: Text?, notes: List<Note>, speech: Text }
 
 // The slides and the reading copy are both made from `beats`. The talk opens on beat 0, and cue n
 // is the advance to beat n. `idle_lines` has the lines of the steps that changed nothing.
 pub data Talk { size: SlideSize, beats: List<Beat>, idle_lines: List<Int> } where beats.size > 0
 
-// What the screen shows after a step, which stands at `offset` in its slide's speech.
-data Step { line: Int, offset: Size, screen: Screen }
+// What the screen shows after a step, which stands at `offset` in its slide's speech. The step
+// carries out the slide's marks in first..end.
+data Step { line: Int, offset: Size, first: Size, end: Size, screen: Screen }
 
 spec fn Screen.shows(self, phrase: Size) -> Bool {
   any line in @lines { line.role == :phrase(phrase) }
@@ -126,10 +131,17 @@ pub fn play(script: Script) -> Talk {
       }
 
       speech = slide.speech[step.offset..steps.get(at + 1)?.offset else slide.speech.size]
+      notes = slide.marks[step.first..step.end].filter_map(mark => note_for(mark, slide.outline))
       if at == 0 {
-        beats.push(Beat { slide: index, screen: step.screen, heading: slide.heading, speech })
+        beats.push(Beat {
+          slide: index,
+          screen: step.screen,
+          heading: slide.heading,
+          notes,
+          speech,
+        })
       } else if step.screen != steps[at - 1].screen {
-        beats.push(Beat { slide: index, screen: step.screen, heading: none, speech })
+        beats.push(Beat { slide: index, screen: step.screen, heading: none, notes, speech })
       } else {
         beats[beats.size - 1].speech.add(speech)
         idle_lines.push(step.line)
@@ -138,6 +150,16 @@ pub fn play(script: Script) -> Talk {
   }
 
   Talk { size: script.size, beats, idle_lines }
+}
+
+fn note_for(mark: Mark, outline: Outline) -> Note? {
+  verb: Str = match mark.action {
+    :say => return none
+    :put => "put"
+    :change(change) => change.name
+  }
+
+  Note { verb, phrase: outline.phrases[mark.phrase].text }
 }
 
 // The heading is the first step. A joined mark belongs to the step before it, unless that has
@@ -154,7 +176,7 @@ fn steps_of(slide: Slide, placed: Layout) -> List<Step> {
   }
 
   var steps = List<Step>(), stage = Stage(slide.outline)
-  var line = slide.line, offset: Size = 0, page: Size = 0, has_revealed = false
+  var line = slide.line, offset: Size = 0, first: Size = 0, page: Size = 0, has_revealed = false
   for at, mark in slide.marks {
     // A phrase that has been revealed was on an earlier step's screen, or will be on this one's.
     invariant every earlier in 0..at {
@@ -169,8 +191,8 @@ fn steps_of(slide: Slide, placed: Layout) -> List<Step> {
 
     next_page = page_for(mark, page, placed)
     if not mark.is_joined or (has_revealed and next_page != page) {
-      steps.push(Step { line, offset, screen: draw(placed.pages, page, stage) })
-      (line, offset, has_revealed) = (mark.line, mark.offset, false)
+      steps.push(Step { line, offset, first, end: at, screen: draw(placed.pages, page, stage) })
+      (line, offset, first, has_revealed) = (mark.line, mark.offset, at, false)
     }
 
     match mark.action {
@@ -182,7 +204,8 @@ fn steps_of(slide: Slide, placed: Layout) -> List<Step> {
     if mark.action is :say | :put | :change(:show) { has_revealed = true }
   }
 
-  steps.push(Step { line, offset, screen: draw(placed.pages, page, stage) })
+  end = slide.marks.size
+  steps.push(Step { line, offset, first, end, screen: draw(placed.pages, page, stage) })
   steps
 }
 
