@@ -20,12 +20,16 @@ pub fn Outline.new() -> Outline { Outline {} }
 
 // Adds a phrase at the foot of the slide, and returns its position.
 pub fn Outline.add(edit self, line: Int, dashes: Size, text: Str) -> Size {
-  require dashes <= (@phrases.last()?.dashes else 0) + 1
+  proved require dashes <= (@phrases.last()?.dashes else 0) + 1
   claim result == old @phrases.size
     and @phrases.size == result + 1
     and @phrases[..result] == old @phrases
     and @phrases[result].text == text
     and @phrases[result].dashes == dashes
+  claim every head in 0..result {
+    @is_in_family(result, head)
+      == (@is_in_family(result - 1, head) and 1 <= @phrases[head].dashes < dashes)
+  }
 
   var parent: Size? = none
   if dashes >= 2 {

@@ -3,13 +3,13 @@ import unicode
 import ./mistake { Mistake }
 import ./outline { Outline }
 import ./punctuation
-import ./sketch { Sketch }
+import ./sketch { Arrangement, Sketch }
 import ./tokens { Instruction, SlideSize, Token, Verb }
 
 // The size decides where slides are divided, and so where the cues are. It's in the script, and not
 // on the command line, so that the slides and the reading copy can't be made with different ones.
 pub type Script { pub readonly size: SlideSize, pub readonly slides: List<Slide> }
-  claim every slide in @slides { slide.reveals_every_phrase() }
+  claim every slide in @slides { slide.reveals_every_phrase() and slide.adds_parents_first() }
 
 pub data Slide {
   line: Int,
@@ -39,6 +39,10 @@ type Draft {
 }
   claim @step_start <= @sketch.entries.size
   claim every mark in @marks { mark.phrase < @sketch.entries.size }
+  claim added_by(@marks) == range_list(0, @sketch.entries.size)
+  claim every at, mark in @marks {
+    every phrase in 0..mark.phrase { is_added(phrase, @marks, at) }
+  }
   // Each phrase is revealed, and one from before `step_start` is safe from the marks still to come.
   claim every phrase in 0..@sketch.entries.size {
     any at in 0..@marks.size {
@@ -51,6 +55,20 @@ type Draft {
 pub spec fn is_one_step(marks: [Mark], first: Int, last: Int) -> Bool {
   every at, mark in marks {
     if first < at <= last { mark.is_joined }
+  }
+}
+
+// Whether one of the marks before `end` adds the phrase.
+pub spec fn is_added(phrase: Int, marks: [Mark], end: Int) -> Bool {
+  any at, mark in marks {
+    at < end and mark.action is :say | :put and mark.phrase == phrase
+  }
+}
+
+pub spec fn Slide.adds_parents_first(self) -> Bool {
+  every at, mark in @marks {
+    mark.phrase < @outline.phrases.size
+      and if @outline.phrases[mark.phrase].parent is some(parent) { is_added(parent, @marks, at) }
   }
 }
 
@@ -89,8 +107,9 @@ spec type Marked = heading(Text) | phrase(dashes: Size, text: Text)
 
 // The heading, and then the phrases in the order that their marks add them.
 spec fn Slide.marked(self) -> [Marked] {
-  phrases = added_by(@marks)
-    .map(at => Marked.phrase(@outline.phrases[at].dashes, @outline.phrases[at].text))
+  phrases = added_by(@marks).filter_map(
+    at => @outline.phrases.get(at).map(phrase => Marked.phrase(phrase.dashes, phrase.text))
+  )
   if @heading == "" { phrases } else { [Marked.heading(@heading)] + phrases }
 }
 
@@ -125,6 +144,11 @@ fn assemble(all_tokens: [Token]) -> Script {
   claim if succeeds {
     result.slides.flat_map(slide => slide.marked())
       == all_tokens.flat_map(token => marked_by(token))
+  }
+
+  // No two marks add the same phrase, since each has one and there are no more.
+  claim if succeeds {
+    every slide in result.slides { added_by(slide.marks).size == slide.outline.phrases.size }
   }
 
   var drafts = List<Draft>(), size: SlideSize? = none
@@ -243,8 +267,92 @@ fn last_word_end(speech: Str) -> Size? {
 
 fn Draft.finish(self) -> Slide {
   claim result.marked() == @marked() and result.reveals_every_phrase()
+  claim result.adds_parents_first() and added_by(result.marks).size == result.outline.phrases.size
 
-  arranged = @sketch.arrange()
-  marks = @marks.map(mark => Mark { ..mark, phrase: arranged.positions[mark.phrase] })
-  Slide { line: @line, heading: @heading, outline: arranged.outline, marks, speech: @speech }
+  Arrangement { outline, positions } = @sketch.arrange()
+  marks = @marks.map(mark => Mark { ..mark, phrase: positions[mark.phrase] })
+  slide = Slide { line: @line, heading: @heading, outline, marks, speech: @speech }
+  proof keeps_marked(self, slide, positions)
+  proof keeps_reveals(self, slide, positions)
+  proof keeps_parents_first(self, slide, positions)
+  slide
+}
+
+// Whether the slide is the draft, with each phrase moved to its position.
+spec fn Slide.is_made_from(self, draft: Draft, positions: [Size]) -> Bool {
+  draft.sketch.is_arranged_as(@outline, positions)
+    and @heading == draft.heading
+    and @marks.size == draft.marks.size
+    and every at, mark in draft.marks {
+      mark.phrase < positions.size and @marks[at] == Mark { ..mark, phrase: positions[mark.phrase] }
+    }
+}
+
+proof fn keeps_marked(draft: Draft, slide: Slide, positions: [Size]) {
+  require slide.is_made_from(draft, positions)
+  claim slide.marked() == draft.marked() and added_by(slide.marks).size == positions.size
+
+  moves_what_is_added(draft.marks, slide.marks, positions)
+  prove added_by(slide.marks) == positions
+}
+
+proof fn moves_what_is_added(marks: [Mark], moved: [Mark], positions: [Size]) {
+  require marks.size == moved.size and every at, mark in marks {
+    mark.phrase < positions.size and moved[at] == Mark { ..mark, phrase: positions[mark.phrase] }
+  }
+
+  claim added_by(moved).size == added_by(marks).size and every at, number in added_by(marks) {
+    number < positions.size and added_by(moved)[at] == positions[number]
+  }
+
+  decreases marks.size
+
+  if marks.size > 0 {
+    moves_what_is_added(marks[..marks.size - 1], moved[..marks.size - 1], positions)
+  }
+}
+
+proof fn keeps_reveals(draft: Draft, slide: Slide, positions: [Size]) {
+  require slide.is_made_from(draft, positions)
+  claim slide.reveals_every_phrase()
+
+  prove every at in 0..draft.marks.size {
+    every number, position in positions {
+      if draft.reveals(at, number) { slide.reveals(at, position) }
+    }
+  }
+
+  prove every position in positions {
+    any at in 0..slide.marks.size { slide.reveals(at, position) }
+  }
+}
+
+proof fn keeps_parents_first(draft: Draft, slide: Slide, positions: [Size]) {
+  require slide.is_made_from(draft, positions)
+  claim slide.adds_parents_first()
+
+  prove every at, mark in draft.marks {
+    every number, position in positions {
+      if number < mark.phrase { is_added(position, slide.marks, at) }
+    }
+  }
+
+  prove every at, mark in draft.marks {
+    if slide.outline.phrases[positions[mark.phrase]].parent is some(parent) {
+      is_added(parent, slide.marks, at)
+    }
+  } by {
+    parent_is_earlier(draft.sketch, slide.outline, positions, mark.phrase)
+  }
+}
+
+proof fn parent_is_earlier(phrases: Sketch, outline: Outline, positions: [Size], number: Size) {
+  require phrases.is_arranged_as(outline, positions) and number < positions.size
+  claim if outline.phrases[positions[number]].parent is some(parent) {
+    any head in 0..number { positions[head] == parent }
+  }
+
+  if outline.phrases[positions[number]].parent is some(parent) {
+    prove outline.is_in_family(positions[number], parent) and positions.has(parent)
+  }
 }

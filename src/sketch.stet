@@ -20,6 +20,18 @@ fn Name.new(text: Str) -> Name {
 type Return { line: Int, item: Size }
 
 pub type Sketch { pub readonly entries: List<Entry> = [], pending: Return? = none }
+  claim every number, entry in @entries {
+    entry.path.size == max(entry.dashes, 1)
+      and entry.path[entry.path.size - 1] == number
+      and every depth, above in entry.path {
+        above <= number
+          and @entries[above].path == entry.path[..depth + 1]
+          and @entries[above].dashes == min(depth + 1, entry.dashes)
+      }
+  }
+  claim if @pending is some(back) {
+    back.item < @entries.size and @entries[back.item].dashes >= 1
+  }
 
 // `positions` says where each entry is in the outline.
 pub data Arrangement { outline: Outline, positions: List<Size> }
@@ -98,17 +110,97 @@ pub fn Sketch.find(self, line: Int, words: Str) -> Size {
   found else fail Mistake { line, problem: :unknown_phrase }
 }
 
-// Puts the phrases in their order on the slide. Sorting by path puts each point below its parent,
-// and below all that was marked under that parent before it.
-pub fn Sketch.arrange(self) -> Arrangement {
-  var order = List.filled_by(@entries.size, number => number)
-  order.sort_by(number => @entries[number].path[..])
+// Whether the entry is nested under nothing but `before` and its ancestors.
+spec fn Entry.can_follow(self, before: Entry) -> Bool {
+  @dashes <= 1
+    or (@dashes - 1 <= min(before.dashes, min(before.path.size, @path.size))
+      and @path[..@dashes - 1] == before.path[..@dashes - 1])
+}
 
+// Returns the entries' numbers in their order on the slide. Sorting by path puts each point below
+// its parent, and below all that was marked under that parent before it.
+fn Sketch.from_top(self) -> List<Size> {
+  claim result.size == @entries.size and every number in 0..@entries.size { result.has(number) }
+  claim every at, number in result {
+    number < @entries.size
+      and every above in result[..at] { @entries[above].path < @entries[number].path }
+  }
+
+  var order: List<Size> = List.filled_by(@entries.size, number => number)
+  order.sort_by(number => @entries[number].path[..])
+  order
+}
+
+// Whether every entry has a position of its own in the outline, where it has its words and its
+// level, and is nested under just the items that it was marked under.
+pub spec fn Sketch.is_arranged_as(self, outline: Outline, positions: [Size]) -> Bool {
+  positions.size == @entries.size
+    and outline.phrases.size == @entries.size
+    and (every at in 0..@entries.size { positions.has(at) })
+    and every number, at in positions {
+      at < @entries.size
+        and outline.phrases[at].text == @entries[number].text
+        and outline.phrases[at].dashes == @entries[number].dashes
+        and every head, head_at in positions {
+          outline.is_in_family(at, head_at) == @entries[number].path.has(head)
+        }
+    }
+}
+
+pub fn Sketch.arrange(self) -> Arrangement {
+  claim @is_arranged_as(result.outline, result.positions)
+
+  // Of the points under one parent, and of the phrases at the top level, a later one is lower.
+  claim every later, entry in @entries {
+    every earlier, other in @entries[..later] {
+      if other.path[..other.path.size - 1] == entry.path[..entry.path.size - 1] {
+        result.positions[earlier] < result.positions[later]
+      }
+    }
+  }
+
+  order = @from_top()
   var outline = Outline(), positions = List.filled(@entries.size, Size(0))
-  for number in order {
+  for at, number in order {
+    invariant outline.phrases.size == at and every done in 0..at {
+      positions[order[done]] == done
+        and outline.phrases[done].text == @entries[order[done]].text
+        and outline.phrases[done].dashes == @entries[order[done]].dashes
+    }
+
+    invariant every done in 0..at {
+      every head in 0..order.size {
+        outline.is_in_family(done, head) == @entries[order[done]].path.has(order[head])
+      }
+    }
+
     entry = @entries[number]
+    proof follows_its_parent(self, order, at)
     positions[number] = outline.add(entry.line, entry.dashes, entry.text)
   }
 
   Arrangement { outline, positions }
+}
+
+proof fn follows_its_parent(sketch: Sketch, order: [Size], at: Size) {
+  require at < order.size and every number in 0..sketch.entries.size { order.has(number) }
+  require every each, number in order {
+    number < sketch.entries.size
+      and every above in order[..each] { sketch.entries[above].path < sketch.entries[number].path }
+  }
+
+  claim sketch.entries[order[at]].dashes <= 1
+    or (at > 0 and sketch.entries[order[at]].can_follow(sketch.entries[order[at - 1]]))
+
+  entry = sketch.entries[order[at]]
+  if entry.dashes >= 2 {
+    parent = entry.path[entry.dashes - 2]
+    stem = sketch.entries[parent].path
+    prove entry.path == stem + [order[at]]
+    prove stem < entry.path
+    prove order[..at].has(parent)
+    before = sketch.entries[order[at - 1]].path
+    prove stem <= before and before < stem + [order[at]]
+    prove before.size >= stem.size and before[..stem.size] == stem
+  }
 }

@@ -24,7 +24,7 @@ pub fn Stage.new(take outline: Outline) -> Stage {
 
 // Shows a phrase for the first time.
 pub fn Stage.introduce(edit self, at: Size) {
-  require @outline.phrases[at].parent is not some(parent) or @looks[parent] is not :unmarked
+  proved require @outline.phrases[at].parent is not some(parent) or @looks[parent] is not :unmarked
   claim @looks[at] is :bright and @outline == old @outline
   claim every other in 0..@looks.size {
     if other != at and @looks[other] != (old @looks)[other] {

@@ -167,12 +167,33 @@ fn note_for(mark: Mark, outline: Outline) -> Note? {
 fn steps_of(slide: Slide, placed: Layout) -> List<Step> {
   proved require every page in placed.pages { page.has_parents(slide.outline) }
   proved require placed.has_homes(slide.outline) and slide.reveals_every_phrase()
+  proved require slide.adds_parents_first()
   claim every step in result {
     step.screen.shows_parents(slide.outline) and step.screen.is_drawn_from(placed.pages)
   }
 
   claim result.size > 0 and every phrase in 0..slide.outline.phrases.size {
     any step in result { step.screen.shows(phrase) }
+  }
+
+  // No phrase is on the screen before the step that has the mark which adds it.
+  claim every step in result {
+    every phrase in 0..slide.outline.phrases.size {
+      if step.screen.shows(phrase) { script.is_added(phrase, slide.marks, step.end) }
+    }
+  }
+
+  // A step stands at its first mark, and has no others but those that are joined to it.
+  claim every at, step in result {
+    step.first <= step.end <= slide.marks.size
+      and if at == 0 {
+        step.first == 0 and script.is_one_step(slide.marks, -1, step.end - 1)
+      } else {
+        step.first == result[at - 1].end
+          and step.first < step.end
+          and step.offset == slide.marks[step.first].offset
+          and script.is_one_step(slide.marks, step.first, step.end - 1)
+      }
   }
 
   var steps = List<Step>(), stage = Stage(slide.outline)
@@ -187,6 +208,10 @@ fn steps_of(slide: Slide, placed: Layout) -> List<Step> {
             and script.is_one_step(slide.marks, earlier, at - 1)
             and is_on_view(phrase, placed.pages, page, stage))
       }
+    }
+
+    invariant stage.outline == slide.outline and every phrase, look in stage.looks {
+      (look is not :unmarked) == script.is_added(phrase, slide.marks, at)
     }
 
     next_page = page_for(mark, page, placed)
