@@ -5,6 +5,7 @@ import ./outline { Outline }
 import ./punctuation
 import ./sketch { Arrangement, Sketch }
 import ./tokens { Instruction, SlideSize, Token, Verb }
+import ./wrapping { ink }
 
 // The size decides where slides are divided, and so where the cues are. It's in the script, and not
 // on the command line, so that the slides and the reading copy can't be made with different ones.
@@ -137,6 +138,18 @@ spec fn phrases_in(instruction: Instruction) -> [Marked] {
   }
 }
 
+// What the speaker says for a token, whatever its spacing.
+spec fn said_by(token: Token) -> [u8] {
+  match token.content {
+    :prose(text) | :mark(_, :phrase(_, text)) => ink(text)
+    else => []
+  }
+}
+
+spec fn is_blank(token: Token) -> Bool {
+  token.content is :size(_) | :paragraph_end or (token.content is :prose(text) and text.is_blank())
+}
+
 pub fn parse(source: [u8]) -> Script { assemble(tokens.split(source)) }
 
 fn assemble(all_tokens: [Token]) -> Script {
@@ -151,10 +164,26 @@ fn assemble(all_tokens: [Token]) -> Script {
     every slide in result.slides { added_by(slide.marks).size == slide.outline.phrases.size }
   }
 
+  // The speech is all of the prose and the phrases that are said, in order, and nothing that's put.
+  // Only what's blank at the top of the script is left out.
+  claim if succeeds {
+    any start in 0..all_tokens.size {
+      (every at in 0..start { is_blank(all_tokens[at]) })
+        and result.slides.flat_map(slide => ink(slide.speech))
+          == all_tokens[start..].flat_map(token => said_by(token))
+    }
+  }
+
+  spec var start = 0
   var drafts = List<Draft>(), size: SlideSize? = none
   for at, token in all_tokens {
     invariant drafts.flat_map(draft => draft.marked())
       == all_tokens[..at].flat_map(each => marked_by(each))
+    invariant 0 <= start <= at
+      and drafts.is_empty() == (start == at)
+      and every each in 0..start { is_blank(all_tokens[each]) }
+    invariant drafts.flat_map(draft => ink(draft.speech))
+      == all_tokens[start..at].flat_map(each => said_by(each))
 
     match token.content {
       :size(chosen) if drafts.is_empty() and size is none => size = chosen
@@ -170,12 +199,15 @@ fn assemble(all_tokens: [Token]) -> Script {
       :prose(text) => latest(edit drafts).add_prose(text, starts_word(all_tokens[at + 1..]))
       :paragraph_end => latest(edit drafts).speech.add("\n")
     }
+
+    spec start = if drafts.is_empty() { at + 1 } else { start }
   }
 
   last = drafts.last() else fail Mistake { line: 1, problem: :empty_script }
   last.sketch.refuse_pending_return()
   slides = drafts.map(draft => draft.finish())
   proof flat_map_same(slides, slide => slide.marked(), drafts, draft => draft.marked())
+  proof flat_map_same(slides, slide => ink(slide.speech), drafts, draft => ink(draft.speech))
   Script { size: size else SlideSize {}, slides }
 }
 
@@ -207,6 +239,9 @@ fn Draft.add_mark(
   is_before_word: Bool,
 ) {
   claim if succeeds { @marked() == (old self).marked() + phrases_in(instruction) }
+  claim if succeeds {
+    ink(@speech) == ink(old @speech) + if instruction is :phrase(_, text) { ink(text) } else { [] }
+  }
 
   step_start = if is_joined { @step_start } else { @sketch.entries.size }
   offset = @next_mark_offset(is_before_word)
@@ -240,7 +275,7 @@ fn Draft.next_mark_offset(self, is_before_word: Bool) -> Size {
 // Punctuation that follows a mark with no words, as in `done [[dim: it]].`, goes back to the word
 // that it ends.
 fn Draft.add_prose(edit self, text: Str, is_before_word: Bool) {
-  claim @marked() == (old self).marked()
+  claim @marked() == (old self).marked() and ink(@speech) == ink(old @speech) + ink(text)
 
   closing = punctuation.closing_at_start(text, is_before_word)
   follows_mark = @last_offset == @speech.size
@@ -261,12 +296,17 @@ fn Draft.add_prose(edit self, text: Str, is_before_word: Bool) {
 
 // Returns none at the start of a paragraph.
 fn last_word_end(speech: Str) -> Size? {
+  claim if result is some(end) {
+    end <= speech.size and ink(speech.bytes[..end]) == ink(speech)
+  }
+
   (words, _) = unicode.split_suffix_where(speech, c => c is ' ' | '\t')
   if words.is_empty() or words.ends_with("\n") { none } else { words.size }
 }
 
 fn Draft.finish(self) -> Slide {
   claim result.marked() == @marked() and result.reveals_every_phrase()
+  claim result.speech == @speech
   claim result.adds_parents_first() and added_by(result.marks).size == result.outline.phrases.size
 
   Arrangement { outline, positions } = @sketch.arrange()
