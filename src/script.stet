@@ -40,6 +40,7 @@ type Draft {
 }
   claim @step_start <= @sketch.entries.size
   claim every mark in @marks { mark.phrase < @sketch.entries.size }
+  // The marks add the phrases one by one, and none acts on a phrase that's still to come.
   claim added_by(@marks) == range_list(0, @sketch.entries.size)
   claim every at, mark in @marks {
     every phrase in 0..mark.phrase { is_added(phrase, @marks, at) }
@@ -304,6 +305,7 @@ fn last_word_end(speech: Str) -> Size? {
   if words.is_empty() or words.ends_with("\n") { none } else { words.size }
 }
 
+// Gives each phrase its position on the slide, now that no more can come.
 fn Draft.finish(self) -> Slide {
   claim result.marked() == @marked() and result.reveals_every_phrase()
   claim result.speech == @speech
@@ -370,12 +372,6 @@ proof fn keeps_reveals(draft: Draft, slide: Slide, positions: [Size]) {
 proof fn keeps_parents_first(draft: Draft, slide: Slide, positions: [Size]) {
   require slide.is_made_from(draft, positions)
   claim slide.adds_parents_first()
-
-  prove every at, mark in draft.marks {
-    every number, position in positions {
-      if number < mark.phrase { is_added(position, slide.marks, at) }
-    }
-  }
 
   prove every at, mark in draft.marks {
     if slide.outline.phrases[positions[mark.phrase]].parent is some(parent) {

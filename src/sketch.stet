@@ -20,6 +20,7 @@ fn Name.new(text: Str) -> Name {
 type Return { line: Int, item: Size }
 
 pub type Sketch { pub readonly entries: List<Entry> = [], pending: Return? = none }
+  // Each item on an entry's path was marked no later, and has that much of the path as its own.
   claim every number, entry in @entries {
     entry.path.size == max(entry.dashes, 1)
       and entry.path[entry.path.size - 1] == number
@@ -182,6 +183,7 @@ pub fn Sketch.arrange(self) -> Arrangement {
   Arrangement { outline, positions }
 }
 
+// Whatever sorts between a parent's path and its point's begins with the parent's.
 proof fn follows_its_parent(sketch: Sketch, order: [Size], at: Size) {
   require at < order.size and every number in 0..sketch.entries.size { order.has(number) }
   require every each, number in order {

@@ -108,6 +108,7 @@ pub fn play(script: Script) -> Talk {
 
   var beats = List<Beat>(), idle_lines = List<Int>()
   for index, slide in script.slides {
+    // Later beats never take away what an earlier slide has presented.
     invariant every done in 0..index { presents(beats, done, script.slides[done]) }
 
     placed = layout.lay_out(slide.line, slide.heading, slide.outline, script.size)
