@@ -24,6 +24,24 @@ test "$("$PROGRAM" deck crowded | grep -c '• parent')" = 20001
 { echo '# One slide'; seq 200000 | sed 's/.*/and then I say "[[- point &]]"./'; } > wordy
 timeout 60 "$PROGRAM" read wordy | grep '^▶ 200000 "point 200000"' > /dev/null
 
+# Each of these points goes in above 100,000 items, and none of them is said.
+{
+  printf '# One slide\n[[- first]]\n'
+  seq 100000 | sed 's/.*/[[- item &]]/'
+  echo '[[under: first]]'
+  seq 100000 | sed 's/.*/and [[put: -- point &]]/'
+} > back
+timeout 60 "$PROGRAM" read back > plain
+timeout 60 "$PROGRAM" read --notes back > noted
+test "$(grep -c '^▶' plain)" = 200001
+test "$(grep -c point plain)" = 0
+test "$(grep -c '^  put   point' noted)" = 100000
+grep -v '^  put ' noted | cmp - plain
+
+{ echo '# One slide'; seq 5000 | sed 's/.*/[[- item &]]/'; } > revisited
+seq 5000 | sed 's/.*/[[under: item &]] [[put: -- point &]]/' >> revisited
+expect_cues revisited 10000
+
 # A cue that fills its margin still has a space after it.
 seq 100001 | sed 's/.*/# Slide/' > endless
 "$PROGRAM" read endless | grep '^▶ 100000 Slide$' > /dev/null
