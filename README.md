@@ -5,9 +5,10 @@ slides from them, and a reading copy with a numbered cue wherever you should adv
 
     stet build -o slides
 
-    ./slides read examples/bread.txt      # print the reading copy
-    ./slides present examples/bread.txt   # show the slides on this terminal
-    ./slides deck examples/bread.txt      # print every screen as plain text
+    ./slides read examples/bread.txt           # print the reading copy
+    ./slides read --notes examples/bread.txt   # the same, with what each cue does
+    ./slides present examples/bread.txt        # show the slides on this terminal
+    ./slides deck examples/bread.txt           # print every screen as plain text
 
 In `present`, Space, Enter, Right, Down or Page Down advances, and Backspace, Left, Up or Page Up
 goes back. Home and End go to the ends of the talk, and q quits. The latest cue is in the corner.
@@ -37,6 +38,8 @@ is read like this:
 | `[[words]]` | say these words, and show them as a line |
 | `[[- words]]` | say them, and show them as a list item |
 | `[[-- words]]`, `[[--- words]]` | nest a point under the latest item with one dash fewer |
+| `[[put: words]]`, `[[put: - words]]` | show a line or a list item without saying it |
+| `[[under: words]]` | go back to an earlier list item of this slide, to add points to it |
 | `[[dim: words]]` | dim an earlier phrase of this slide, with its points |
 | `[[hide: words]]` | make it vanish, with its points |
 | `[[show: words]]` | make it bright again, with its points |
@@ -44,8 +47,9 @@ is read like this:
 | `[[size: 60x16]]`, first in the script | set the slides' columns and rows. This is the default |
 | `\[\[`, `\]\]`, `\#`, `[[dim\: words]]` | keep punctuation as plain text |
 
-Each mark is one advance unless it begins with `+`. To name an earlier phrase, quote all of it, or a
-part that no other phrase on the slide has. A mark may run over several lines of a paragraph.
+Each mark but `under:` is one advance unless it begins with `+`. To name an earlier phrase, quote all
+of it, or a part that no other phrase on the slide has. A mark may run over several lines of a
+paragraph.
 
 A crowded slide is divided between its items. An item stays with its points if they fit on one part,
 and otherwise it's repeated above them.
@@ -53,15 +57,69 @@ and otherwise it's repeated above them.
 A mistake in the script is reported with its line, and exits with 1. A wrong command line or an
 unreadable file exits with 2, and lost output or a missing terminal with 3.
 
+## Words that you don't say, and going back
+This script lists two choices, and then returns to each:
+
+    # Choices
+    We could [[put: - Close Mondays]] lock up one day a week, or [[- share a van]].
+    Take the first [[under: Mondays]]. It [[put: -- saves $61,000]] saves a lot.
+    [[dim: Mondays]] [[under: van]] [[+ put: -- saves $55,000]] The van saves less,
+    but [[-- hurts nobody]].
+
+It ends with these phrases on the slide, the first two of them dim:
+
+    • Close Mondays
+      – saves $61,000
+
+    • share a van
+      – saves $55,000
+      – hurts nobody
+
+A phrase that's put is like any other on the slide, and can be named. In your copy it leaves only
+its cue.
+
+After `under:`, the next phrase must have one dash more than the item, and come before any other
+`under:` or heading. Otherwise, or if it names a plain line, the `under:` is a mistake. Points then
+nest as though that item had just been written, and each goes below everything already under its
+parent. A one-dash item or a plain line still goes at the foot of the slide.
+
+The slide is laid out and divided as though written in its final order, so later points have their
+rows waiting.
+
+## Notes in your copy
+`read --notes` has a note above a cue for each `put:`, `dim:`, `hide:` and `show:` of that advance,
+with the whole phrase that's put or named. For the script above, it prints:
+
+            Choices
+            ═══════
+
+            We could
+      put   Close Mondays
+    ▶ 1     lock up one day a week, or
+    ▶ 2     share a van. Take the first. It
+      put   saves $61,000
+    ▶ 3     saves a lot.
+      dim   Close Mondays
+      put   saves $55,000
+    ▶ 4     The van saves less, but
+    ▶ 5     hurts nobody.
+
+A long note wraps, with `…` for the verb on further rows. Marks that are joined to the opening screen
+have their notes at the very top. A step that gets a warning in place of a cue has none.
+
 ## Mistyped markup
 Some slips could as well be plain words, so they're refused as mistakes, and nothing is guessed.
 
 Take a mark's text, without the spaces at its ends or one joining `+` and its space. Unless it's a
 well-formed instruction or list item, it's a mistake if it begins with either of these:
-- `dim`, `hide`, `show` or `size` in any mix of capitals, then any spaces or none, then `:` or `：`,
-  as in `[[Dim: flour]]`. A size can't be joined, so `[[+ size: 40x10]]` is one too.
+- `put`, `under`, `dim`, `hide`, `show` or `size` in any mix of capitals, then any spaces or none,
+  then `:` or `：`, as in `[[Dim: flour]]`. A size can't be joined, so `[[+ size: 40x10]]` is one too.
 - a run of one or more of `+`, `-`, `–` and `—`, and then a letter or a space, as in `[[-water]]`,
   `[[+dim: flour]]` and `[[– white]]`
+
+The text after `put:` is checked in the same way, and can't begin with another instruction or a
+joining `+`. A list item whose words begin with exactly `put:`, as in `[[- put: a]]`, is a mistake
+too. So is an instruction with no words.
 
 An unindented line outside a mark is a mistake if it begins with one or more `#` and then a letter,
 as in `#Baking`.
@@ -73,8 +131,8 @@ To keep such words as text, put a backslash before the colon or the first sign. 
 the output: `[[Show\: Hamlet]]`, `[[\--verbose]]`, `[[+ \— Mark Twain]]`, `\#baking`.
 
 `[[-5 degrees]]`, `[[+1]]`, `[[-$61,000]]`, `[[Showtime: 8]]` and a line that begins `#1` are plain
-words. So is whatever follows a list item's dashes and space, as in `[[- Show: Hamlet]]`. Other
-slips, such as `[[dimm: flour]]`, are still shown as typed.
+words. So is anything but `put:` after a list item's dashes and space, as in `[[- Show: Hamlet]]`.
+Other slips, such as `[[dimm: flour]]`, are still shown as typed.
 
 ## What's proved
 These hold for every script that's accepted:
@@ -86,20 +144,30 @@ These hold for every script that's accepted:
 - A nested point is never on a screen without the whole of its parent.
 - An advance that stays on the same part of a slide changes something, and leaves every line in its
   row, word for word, apart from phrases that vanish altogether.
+- As a slide's steps are played, no phrase is shown before the step that has its mark.
+- Putting a slide in its final order keeps each point under its parent, after that parent's earlier
+  points.
+- What there is to say on the slides is all of your prose and the phrases that you say, in order,
+  with nothing from a `put:`.
 - No screen has more rows than the size allows.
 - The reading copy's rows have one cue for each screen after the first, numbered in order from 1.
 
 The proofs begin once the script has been split into headings, marks and prose, and they stop at
 those screens and rows. So what counts as marked or as mistyped is only tested, and so is printing.
 They don't say that a good script is accepted, that a slide is divided only when it's crowded, which
-phrase a name means, or at which cue a phrase comes up. That no heading or phrase is too wide is
-checked on every run.
+phrase a name means, which item becomes a point's parent, or which row a phrase gets. Nor do they
+cover the notes, which cue a step gets, or how your words are divided among the cues. That no heading
+or phrase is too wide is checked on every run.
 
 ## What's only tested
 Generated talks are compared with a plain model (src/model.tests). They have divided and undivided
 slides, every kind of mark and heading, and punctuation next to the marks. They check:
 - every row of every screen that `deck` prints, so where slides are divided and what's dim or hidden
 - that each cue stands at its mark or heading, and that the reading copy has all of your words
+- that no phrase comes up until you've said all that's before its step, and that you never say a
+  `put:`
+- that each phrase has the same part and rows as when its slide is written from top to bottom
+- every note, and that taking the notes out leaves exactly the plain copy
 - which steps get a warning in place of a cue
 - that a talk is refused just when something is too tall, or a step hides what it reveals
 - that `present` shows the deck's screen for each cue, after any keys and changes of terminal size
@@ -112,4 +180,5 @@ Other generated tests check:
 - that quoting all of a phrase finds it, among others that look much like it
 - that the reading copy keeps words apart, and keeps each with its quotes and punctuation
 
-Finding a phrase by part of its words, the other mistakes and the exit codes are tested on examples.
+Finding a phrase by part of its words, the mistakes with `under:`, the other mistakes and the exit
+codes are tested on examples.
