@@ -1,11 +1,11 @@
 # Notes
 
 ## Open questions
-- Is a joined mark's place that of the step it joins? "No phrase reaches the screen before the place
-  where I marked it" is read that way, since `+` asks for the earlier advance, even across `under:`.
-- Should `[[dim: a]] [[+ - b]]` take two advances if b is on another part? "Joined marks take another
-  advance each time they change part" could mean so. It takes one, as it did before: another is added
-  only once the step has shown something on the part that it's leaving.
+- Should `only:` on a nested point leave its parents up? It "hides the slide's other phrases", but
+  rule 3 says that a point is never without its parent. So they stay, and a dim one stays dim.
+- Should `[[only: a]] [[+ dim: a]]` be refused, and the same with `hide: a` or `only: b`? Rule 12 is
+  read as being about the `only:` itself. Joined marks are carried out in order, as after a `show:`,
+  so the later one wins and that advance doesn't leave the phrase bright.
 
 ## Rules that must always hold
 1. My reading copy has exactly one cue for every advance, numbered in order, at the place where I
@@ -24,9 +24,12 @@
     copy.
 11. Going back changes only when things appear: each phrase has the same part and rows as if I had
     written the slide from top to bottom.
+12. Right after an `only:`, the phrase that I named is on the screen, and bright.
+13. An `only:` never changes how a slide is divided, or which rows a phrase has.
 
 ## Other rules
 - A step is marked at the place in the prose where it happens, and never by a number.
+- A joined mark's place is that of the step it joins, even across `under:`.
 - The talk opens on its first slide, which has no cue. Anything before the first heading goes on a
   slide without one, so opening remarks are made to a blank screen.
 - `##` and longer runs start a slide just as `#` does. A heading with no phrases is centered.
@@ -45,27 +48,31 @@
 - Each part counts as a slide of its own, even with no heading to number it. So a parent that's
   repeated at the top of the next part hasn't moved.
 - Joined marks that show phrases take another advance, and another cue, each time they change part.
-  Each note goes with the advance in which its mark is carried out.
-- `show:` turns to the first part that has its phrase, unless the phrase is repeated on this one.
-  `dim:`, `hide:` and `under:` never turn.
+  `[[dim: a]] [[+ - b]]` is one advance even if b is on another part, since nothing was shown on the
+  part that it leaves. Each note goes with the advance in which its mark is carried out.
+- `show:` and `only:` turn to the first part that has their phrase, unless the phrase is repeated on
+  this one. `dim:`, `hide:` and `under:` never turn.
+- `only:` does what `show:` does, and hides the slide's other phrases on every part, apart from the
+  named phrase's parents.
 - `under:` is no advance and has no cue, note or warning, with or without `+`. A joined mark after it
   joins the step before it.
 - An `under:` whose point never comes, because the script ends, is a mistake too.
-- Names, `dim:`, `hide:` and `show:` reach only the phrases marked so far.
+- Names, `dim:`, `hide:`, `show:` and `only:` reach only the phrases marked so far.
 - A point that appears brings back a hidden parent, and leaves a dim one dim. `dim:` doesn't bring
   back what's hidden.
 - Any step that leaves the screen as it was gets no cue, and a warning. The exit code is still 0.
   What it dimmed or hid on another part stays so, if `show:` turns back there. A new slide or part
   always gets a cue, even if it looks like the last.
 - A cue goes before an opening quote or bracket that touches its mark. Closing punctuation right
-  after a `put:`, `under:`, `dim:`, `hide:` or `show:` goes back to the word before, if the paragraph
-  has one and no other word touches it. So in `[[dim: a]].NET`, in `done [[dim: a]].[[b]]` or in the
-  middle of a Chinese paragraph, the period stays after the cue.
+  after a `put:`, `under:`, `dim:`, `hide:`, `show:` or `only:` goes back to the word before, if the
+  paragraph has one and no other word touches it. So in `[[dim: a]].NET`, in `done [[dim: a]].[[b]]`
+  or in the middle of a Chinese paragraph, the period stays after the cue.
 - The reading copy has a space between two phrases that touch, and in `[[flour ]]and`.
-- Hiding a phrase in the step that first reveals it is a mistake.
-- Names in `under:`, `dim:`, `hide:` and `show:` ignore case, unless a whole phrase has just that
-  spelling. They ignore what can't be seen, such as the kind of space. Of two identical phrases, they
-  mean the later in the script, wherever it is on the slide.
+- Hiding a phrase in the step that first reveals it, by `hide:` or `only:`, is a mistake. Joined marks
+  count as one step for this, even if they take several advances.
+- Names in `under:`, `dim:`, `hide:`, `show:` and `only:` ignore case, unless a whole phrase has just
+  that spelling. They ignore what can't be seen, such as the kind of space. Of two identical phrases,
+  they mean the later in the script, wherever it is on the slide.
 - Part of a name needn't be whole words, which Chinese relies on. So `[[hide: art]]` hides "start" if
   nothing else on the slide has those letters.
 - A point can only nest under a list item, and not under a plain line.
