@@ -541,6 +541,223 @@ test "an under: that's a mistake is refused at its own line" with scenarios {
   with_tool(() => { expect refusal_of(source, 3).contains(reason) })
 }
 
+test "only: leaves one item with its points, and show: brings another back" with scenarios {
+  source = """
+    [[size: 24x10]]
+    # Choices
+    We could [[- close Mondays]], [[+ - share a van]], which [[+ -- saves most]],
+    or [[+ - buy less]]. [[dim: van]] Now think again.
+    [[only: van]] This is the one. [[show: buy]] This comes second.
+
+    """
+  expected = """
+    ┌─ start ────────────────────┐
+    │  Choices                   │
+    │  ────────────────────────  │
+    │                            │
+    │                            │
+    │                            │
+    │                            │
+    │                            │
+    │                            │
+    │                            │
+    │                            │
+    └────────────────────────────┘
+
+    ┌─ ▶ 1 ──────────────────────┐
+    │  Choices                   │
+    │  ────────────────────────  │
+    │                            │
+    │  • close Mondays           │
+    │                            │
+    │  • share a van             │
+    │    – saves most            │
+    │                            │
+    │  • buy less                │
+    │                            │
+    └────────────────────────────┘
+
+    ┌─ ▶ 2 ──────────────────────┐
+    │  Choices                   │
+    │  ────────────────────────  │
+    │                            │
+    │  • close Mondays           │
+    │                            │
+    │~ • share a van             │
+    │~   – saves most            │
+    │                            │
+    │  • buy less                │
+    │                            │
+    └────────────────────────────┘
+
+    ┌─ ▶ 3 ──────────────────────┐
+    │  Choices                   │
+    │  ────────────────────────  │
+    │                            │
+    │                            │
+    │                            │
+    │  • share a van             │
+    │    – saves most            │
+    │                            │
+    │                            │
+    │                            │
+    └────────────────────────────┘
+
+    ┌─ ▶ 4 ──────────────────────┐
+    │  Choices                   │
+    │  ────────────────────────  │
+    │                            │
+    │                            │
+    │                            │
+    │  • share a van             │
+    │    – saves most            │
+    │                            │
+    │  • buy less                │
+    │                            │
+    └────────────────────────────┘
+
+    """
+  expect_printed("deck", source, expected)
+}
+
+test "only: isn't said, and has one note" with scenarios {
+  source = """
+    # Choices
+    We could [[- close on Mondays]] or [[- share a van]].
+    I've made up my mind [[only: van]]. It's the van.
+
+    [[only: MONDAYS]] [[+ put: Not this]] And never the other.
+
+    """
+  expected = """
+            Choices
+            ═══════
+
+            We could
+    ▶ 1     close on Mondays or
+    ▶ 2     share a van. I've made up my mind.
+      only  share a van
+    ▶ 3     It's the van.
+
+      only  close on Mondays
+      put   Not this
+    ▶ 4     And never the other.
+
+    """
+  expect_printed("read --notes", source, expected)
+}
+
+test "only: turns back to its part, and later phrases appear as usual" with scenarios {
+  source = """
+    [[size: 20x6]]
+    # Flours
+    [[- white]] [[+ - rye]] [[- spelt]]
+    [[only: rye]] My favorite. And [[- barley]] is new to me.
+
+    """
+  expected = """
+    ┌─ start ────────────────┐
+    │  Flours                │
+    │  ──────────────── 1/2  │
+    │                        │
+    │                        │
+    │                        │
+    │                        │
+    └────────────────────────┘
+
+    ┌─ ▶ 1 ──────────────────┐
+    │  Flours                │
+    │  ──────────────── 1/2  │
+    │                        │
+    │  • white               │
+    │                        │
+    │  • rye                 │
+    └────────────────────────┘
+
+    ┌─ ▶ 2 ──────────────────┐
+    │  Flours                │
+    │  ──────────────── 2/2  │
+    │                        │
+    │  • spelt               │
+    │                        │
+    │                        │
+    └────────────────────────┘
+
+    ┌─ ▶ 3 ──────────────────┐
+    │  Flours                │
+    │  ──────────────── 1/2  │
+    │                        │
+    │                        │
+    │                        │
+    │  • rye                 │
+    └────────────────────────┘
+
+    ┌─ ▶ 4 ──────────────────┐
+    │  Flours                │
+    │  ──────────────── 2/2  │
+    │                        │
+    │                        │
+    │                        │
+    │  • barley              │
+    └────────────────────────┘
+
+    """
+  expect_printed("deck", source, expected)
+}
+
+test "an only: that changes nothing has a warning, and no cue or note" with scenarios {
+  source = """
+    # Flours
+    [[- white]] and [[- rye]]. [[hide: white]] That leaves one.
+    [[only: rye]] So use it, or else [[- spelt]].
+
+    """
+  expected = """
+            Flours
+            ══════
+
+    ▶ 1     white and
+    ▶ 2     rye.
+      hide  white
+    ▶ 3     That leaves one. So use it, or else
+    ▶ 4     spelt.
+
+    """
+  warning = "talk:3: warning: this step changes nothing on the screen, so it has no cue\n"
+  expect_printed("read --notes", source, expected, stderr: warning)
+}
+
+test "words that only begin like only: are plain" with scenarios {
+  source = """
+    # Sale
+    [[Only 3 left]], and [[only\\: today]]. [[- only: cash]] please.
+
+    """
+  expected = """
+            Sale
+            ════
+
+    ▶ 1     Only 3 left, and
+    ▶ 2     only: today.
+    ▶ 3     only: cash please.
+
+    """
+  expect_printed("read", source, expected)
+}
+
+test "an only: that's a mistake is refused at its own line" with scenarios {
+  (source, line, reason) = each(
+    ("# Flours\n[[- white]] and [[- rye]].\n[[Only: rye]] is best.\n", 3, "lower case"),
+    (
+      "# Flours\n[[- white]] and [[- rye]].\n[[only: spelt]] Then\nthere's [[- spelt]].\n",
+      3,
+      "no earlier phrase",
+    ),
+  )
+
+  with_tool(() => { expect refusal_of(source, line).contains(reason) })
+}
+
 test "a step without a cue is only a warning" with scenarios {
   with_tool(() => {
     ran = run_command("deck -", input: "[[a]]\n[[show: a]]")

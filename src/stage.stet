@@ -35,15 +35,17 @@ pub fn Stage.introduce(edit self, at: Size) {
   @brighten(at)
 }
 
-// Applies the verb to a phrase, and to the points under it that have been marked so far.
+// Applies the verb to a phrase, and to the points under it that have been marked so far. `only`
+// shows those, and hides the rest.
 pub fn Stage.apply(edit self, verb: Verb, head: Size) {
   claim @outline == old @outline
   claim every at in 0..@looks.size {
     (before, after) = ((old @looks)[at], @looks[at])
     is_reached = @outline.is_in_family(at, head) and before is not :unmarked
     match verb {
-      :show if is_reached => after is :bright
-      :show =>
+      :show | :only if is_reached => after is :bright
+      :only if before is not :unmarked and not @outline.encloses(at, head) => after is :hidden
+      :show | :only =>
         after == before or (before is :hidden and after is :bright and @outline.encloses(at, head))
       :dim => after == if is_reached and before is :bright { :dim } else { before }
       :hide => after == if is_reached { :hidden } else { before }
@@ -52,7 +54,7 @@ pub fn Stage.apply(edit self, verb: Verb, head: Size) {
 
   end = @outline.family_end(head)
   match verb {
-    :show => for at in head..end {
+    :show | :only => for at in head..end {
       if @looks[at] is not :unmarked { @brighten(at) }
     }
     :dim => for at in head..end {
@@ -61,6 +63,16 @@ pub fn Stage.apply(edit self, verb: Verb, head: Size) {
     :hide => for at in reverse head..end {
       if @looks[at] is not :unmarked { @looks[at] = :hidden }
     }
+  }
+
+  if verb is :only { @hide_others(head) }
+}
+
+// Hides all but a phrase's family and its ancestors, since a point can't be seen without those.
+fn Stage.hide_others(edit self, head: Size) {
+  (path, end) = (@outline.path_to(head), @outline.family_end(head))
+  for at in reverse 0..@looks.size {
+    if @looks[at].is_visible() and not (head <= at < end or path.has(at)) { @looks[at] = :hidden }
   }
 }
 

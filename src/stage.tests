@@ -40,3 +40,20 @@ test "a point brings back a hidden parent, and leaves a dim one dim" {
   stage.apply(:show, 2)
   expect stage.looks == [:dim, :bright, :bright, :bright]
 }
+
+test "only: brightens a phrase with its points, and hides the others that are marked so far" {
+  var stage = Stage(outline_of([0, 1, 2, 2, 2, 1, 2, 1]))
+  for at in [0, 1, 2, 3, 5, 6] { stage.introduce(at) }
+  stage.apply(:dim, 1)
+  stage.apply(:hide, 3)
+  stage.apply(:only, 1)
+  expect stage.looks == [:hidden, :bright, :bright, :bright, :unmarked, :hidden, :hidden, :unmarked]
+}
+
+test "only: keeps a point's parents, as show: would leave them" {
+  var stage = full_stage()
+  stage.apply(:dim, 0)
+  stage.apply(:hide, 1)
+  stage.apply(:only, 2)
+  expect stage.looks == [:dim, :bright, :bright, :hidden]
+}

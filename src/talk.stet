@@ -227,7 +227,7 @@ fn steps_of(slide: Slide, placed: Layout) -> List<Step> {
     }
 
     page = next_page
-    if mark.action is :say | :put | :change(:show) { has_revealed = true }
+    if mark.action is :say | :put | :change(:show | :only) { has_revealed = true }
   }
 
   end = slide.marks.size
@@ -240,8 +240,8 @@ fn steps_of(slide: Slide, placed: Layout) -> List<Step> {
 fn page_for(mark: Mark, current: Size, placed: Layout) -> Size {
   match mark.action {
     :change(:dim | :hide) => current
-    :change(:show) if placed.pages[current].holds(mark.phrase) => current
-    :change(:show) | :say | :put => placed.homes[mark.phrase]
+    :change(:show | :only) if placed.pages[current].holds(mark.phrase) => current
+    :change(:show | :only) | :say | :put => placed.homes[mark.phrase]
   }
 }
 

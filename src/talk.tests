@@ -84,3 +84,25 @@ test "a new phrase turns to the first part that has it, even if this one repeats
   expect screens("{source} [[--- b]] [[+ --- c]] [[+ --- d]] [[--- e]]")
     == ["p", "p q", "p a", "p a b c d", "p a e q"]
 }
+
+test "only: on a point hides its parent's other points" {
+  expect screens("[[+ - p]] [[+ -- a]] [[+ -- b]] [[+ -- c]] [[+ - q]] [[only: b]] [[show: p]]")
+    == ["p a b c q", "p b", "p a b c"]
+}
+
+test "only: turns as show: does, and hides on every part" {
+  source = "{small}[[+ - p]] [[+ -- a]] [[+ -- b]] [[+ -- c]] [[+ -- d]]"
+  expect screens("{source} [[only: a]] [[show: d]]") == ["p a b", "p c d", "p a", "p d"]
+  expect screens("{source} [[hide: c]] [[only: p]]") == ["p a b", "p c d", "p d", "p c d"]
+}
+
+test "the phrase that only: names is seen before a joined mark turns the page" {
+  expect screens("{small}[[+ a]] [[+ b]] [[only: a]] [[+ c]]") == ["a b", "a", "c"]
+}
+
+test "a mark that's joined to an only: is carried out after it" {
+  source = "[[+ a]] [[+ b]] [[+ c]] [[only: a]]"
+  expect screens("{source} [[+ show: c]]") == ["a b c", "a c"]
+  expect screens("{source} [[+ dim: a]]") == ["a b c", "(a)"]
+  expect screens("{source} [[+ only: b]]") == ["a b c", "b"]
+}

@@ -3,7 +3,7 @@ import scan
 import unicode
 import ./mistake { Mistake }
 
-pub type Verb = show | dim | hide
+pub type Verb = show | dim | hide | only
 
 pub type Instruction =
   | phrase(dashes: Size, text: Text)  // A list item has a dash for each level, and a line has none.

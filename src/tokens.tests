@@ -22,6 +22,7 @@ test "each kind of mark" {
   expect first("[[dim:item]]") == :mark(false, :change(:dim, "item"))
   expect first("[[+ hide: item]]") == :mark(true, :change(:hide, "item"))
   expect first("[[show: item]]") == :mark(false, :change(:show, "item"))
+  expect first("[[only: item]]") == :mark(false, :change(:only, "item"))
   expect first("[[under: item]]") == :mark(false, :under("item"))
   expect first("[[put:a line]]") == :mark(false, :put(0, "a line"))
   expect first("[[+ put: --\n point ]]") == :mark(true, :put(2, "point"))
@@ -82,7 +83,7 @@ test "a mark needs words" {
 }
 
 test "an instruction needs a name" {
-  inside = each("dim:", "under:", "+ show: \u{200b}")
+  inside = each("dim:", "only:", "under:", "+ show: \u{200b}")
   expect split("[[{inside}]]") fails Mistake { line: 1, problem: :empty_instruction }
 }
 
@@ -103,6 +104,8 @@ test "a mistyped mark is refused at the line where it opens" {
     ("++ i", Problem.mistyped_signs),
     ("Put: a", Problem.mistyped_instruction),
     ("under : a", Problem.mistyped_instruction),
+    ("Only: a", Problem.mistyped_instruction),
+    ("put: only: a", Problem.markup_after_put),
     ("put:\n-a", Problem.mistyped_signs),
     ("put:\n+ a", Problem.markup_after_put),
     ("put: size: 40x10", Problem.markup_after_put),
