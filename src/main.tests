@@ -747,6 +747,7 @@ test "words that only begin like only: are plain" with scenarios {
 
 test "an only: that's a mistake is refused at its own line" with scenarios {
   (source, line, reason) = each(
+    ("# Flours\n[[- white]] and\n[[- rye]]\n[[+ only: white]] is best.\n", 4, "nobody would see"),
     ("# Flours\n[[- white]] and [[- rye]].\n[[Only: rye]] is best.\n", 3, "lower case"),
     (
       "# Flours\n[[- white]] and [[- rye]].\n[[only: spelt]] Then\nthere's [[- spelt]].\n",

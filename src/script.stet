@@ -257,9 +257,13 @@ fn Draft.add_mark(
     }
   }
 
-  if action is :change(:hide) and @sketch.has_family_from(phrase, step_start) {
-    fail Mistake { line, problem: :never_seen }
+  hides_new_phrase = match action {
+    :change(:hide) => @sketch.has_family_from(phrase, step_start)
+    :change(:only) => @sketch.has_others_from(phrase, step_start)
+    :change(:dim | :show) | :say | :put => false
   }
+
+  if hides_new_phrase { fail Mistake { line, problem: :never_seen } }
 
   @marks.push(Mark { line, offset, is_joined, action, phrase })
   if instruction is :phrase(_, text) { @speech.add(text) }

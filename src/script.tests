@@ -40,6 +40,25 @@ test "a phrase can't vanish before it's seen" {
   expect parse("[[a]] [[b]] [[+ hide: a]]").slides[0].marks.size == 3
 }
 
+test "an only: can't hide a phrase in the step that reveals it" {
+  before = each(
+    "[[a]]\n[[b]]",
+    "# H\n[[+ a]] [[+ put: b]]",
+    "[[b]] [[+ a]]\n[[+ dim: b]]",
+    "[[- p]] [[-- a]]\n[[-- b]]",
+    "[[- b]] [[- a]]\n[[under: b]] [[-- c]]",
+    "[[size: 16x4]] [[a]] [[b]]\n[[+ c]] [[+ show: a]]",
+  )
+
+  expect parse("{before}\n[[+ only: a]]") fails Mistake { line: 3, problem: :never_seen }
+  expect parse("{before}\n[[only: a]]").slides.size == 1
+}
+
+test "an only: can be joined to the step that reveals its phrase, its points or its parents" {
+  source = "[[x]] [[- a]] [[+ -- b]] [[+ --- c]] [[+ only: {each("a", "b", "c")}]] [[+ y]]"
+  expect parse(source).slides[0].marks.size == 6
+}
+
 test "punctuation stays with its word" {
   expect marked_speech(`I said ("[[no]]").`) == `I said |("no").`
   expect marked_speech(`[[a]] is "done"[[dim: a]] now`) == `|a is "done"| now`

@@ -91,6 +91,15 @@ pub fn Sketch.has_family_from(self, head: Size, start: Size) -> Bool {
   @entries[start..].any(entry => entry.path.has(head))
 }
 
+// Whether any entry from number `start` on is neither in `head`'s family nor one of its ancestors.
+pub fn Sketch.has_others_from(self, head: Size, start: Size) -> Bool {
+  for number in start..@entries.size {
+    if not @entries[number].path.has(head) and not @entries[head].path.has(number) { return true }
+  }
+
+  false
+}
+
 // Finds the latest phrase that's exactly `words`, or else the latest that differs only in case, or
 // else the only one that contains them.
 pub fn Sketch.find(self, line: Int, words: Str) -> Size {
