@@ -2,7 +2,7 @@
 import random
 
 pub type Small = Int where 0 <= it <= 3
-pub type Verb = show | dim | hide
+pub type Verb = show | dim | hide | only
 
 // A long heading wraps on a narrow slide.
 pub table Title | word_count: Int {
@@ -94,13 +94,13 @@ pub fn crowding_moves(seed: u64) -> List<Move> {
   for _ in 0..40 {
     is_joined = rng.chance(0.35)
     back = u8(rng.below(if rng.chance(0.5) { 4 } else { 40 }))
-    action: Action = match rng.below(36) {
+    action: Action = match rng.below(40) {
       _ if moves.is_empty() => :heading(pick(edit rng, Title.all))
       0 => :heading(pick(edit rng, Title.all))
-      1..=14 => :change(pick(edit rng, Verb.all), is_joined, back, rng.chance(0.3))
-      15..=19 => :phrase(is_joined, rng.below(2), rng.below(4))
-      20..=22 => :put(is_joined, rng.below(4), rng.below(4), rng.chance(0.3))
-      23..=28 => :under(is_joined, back, rng.chance(0.3))
+      1..=18 => :change(pick(edit rng, Verb.all), is_joined, back, rng.chance(0.3))
+      19..=23 => :phrase(is_joined, rng.below(2), rng.below(4))
+      24..=26 => :put(is_joined, rng.below(4), rng.below(4), rng.chance(0.3))
+      27..=32 => :under(is_joined, back, rng.chance(0.3))
       else => :phrase(is_joined, 2 + rng.below(2), rng.below(4))
     }
 
@@ -121,6 +121,15 @@ pub fn Slide.is_under(self, at: Int, target: Int) -> Bool {
   at == target or (@phrases[at].parent is some(parent) and @is_under(parent, target))
 }
 
+// Whether the verb, when it names `target`, takes the phrase at `at` off the screen.
+pub fn Slide.is_hidden_by(self, at: Int, verb: Verb, target: Int) -> Bool {
+  match verb {
+    :hide => @is_under(at, target)
+    :only => not @is_under(at, target) and not @is_under(target, at)
+    :show | :dim => false
+  }
+}
+
 // Returns the phrases from top to bottom: each is followed by its points, in the order she marked
 // them.
 pub fn Slide.from_top(self, parent: Int? = none) -> List<Int> {
@@ -132,7 +141,7 @@ pub fn Slide.from_top(self, parent: Int? = none) -> List<Int> {
   order
 }
 
-// Returns a script of the same slides that never goes back, and says every phrase.
+// Returns a script of the same slides that never goes back, says every phrase and changes none.
 pub fn Author.top_to_bottom(self) -> Text {
   var source = "[[size: {@columns}x{@rows}]]"
   for slide in @slides {
@@ -281,7 +290,7 @@ fn Author.add_change(
   phrases = @slide().phrases
   target = phrases.size - 1 - Int(back) % phrases.size
   inside = "{verb.name}: {phrases[target].words[0]}"
-  is_mistake = verb is :hide and is_joined and @unseen.any(at => @slide().is_under(at, target))
+  is_mistake = is_joined and @unseen.any(at => @slide().is_hidden_by(at, verb, target))
   if is_mistake { @refused.push("{@source}[[+ {inside}]]") }
 
   if opens_word { @source.add(around.opening) }

@@ -16,6 +16,8 @@ const scraps: List<Text> = [
   "[[dim: a]]",
   "[[+ hide: a]]",
   "[[show: a]]",
+  "[[only: a]]",
+  "[[+ only: a]]",
   "\n",
   "\n\n",
   "\n# ",

@@ -14,6 +14,8 @@ table Typing  | name: Str    | space: Str | invisible: Str | letter: Str | other
   put_capital | "Put"        | "\u{2009}" | "\u{200c}"     | "λ"         | "("
   under       | "under"      | " "        | "\u{200e}"     | "ñ"         | "#"
   under_mixed | "UnDer"      | "\u{205f}" | "\u{202b}"     | "ع"         | "/"
+  only        | "only"       | "\u{2002}" | "\u{2066}"     | "ø"         | "3"
+  only_mixed  | "OnLy"       | "\u{200a}" | "\u{202c}"     | "あ"        | "%"
   capital     | "Dim"        | "\u{3000}" | "\u{feff}"     | "水"        | "５"
   shouted     | "HIDE"       | "\u{2003}" | "\u{3164}"     | "ש"         | "−"
   mixed       | "sHoW"       | "  "       | "\u{fe0f}"     | "क"         | "\u{20e3}"
@@ -64,7 +66,10 @@ type Reading = markup | mistyped | words
 
 // `body` is the look of a mark, without its outer spaces or its joining plus.
 fn reading_of(body: Str) -> Reading {
-  if ["dim:", "hide:", "show:", "under:"].any(verb => body.starts_with(verb)) { return :markup }
+  if ["dim:", "hide:", "show:", "only:", "under:"].any(verb => body.starts_with(verb)) {
+    return :markup
+  }
+
   if body.strip_prefix("put:") is some(rest) {
     return if reading_after_put(rest.trim()) is :mistyped { :mistyped } else { :markup }
   }
@@ -82,7 +87,7 @@ fn reading_of_phrase(body: Str) -> Reading {
     return if item is some(words) and words.starts_with("put:") { :mistyped } else { :markup }
   }
 
-  for name in ["dim", "hide", "show", "size", "put", "under"] {
+  for name in ["dim", "hide", "show", "only", "size", "put", "under"] {
     if body.lower_ascii().strip_prefix(name) is some(rest)
         and rest.trim().chars.first() is some(':' | '：') {
       return :mistyped

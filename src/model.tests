@@ -77,12 +77,9 @@ type Player {
 
 fn Player.follow(edit self, mark: Mark, edit expected: Expected) {
   is_new = mark.target == @looks.size
+  shows = mark.verb is :show | :only
   home = @parts.find_where(part => part.has(mark.target)) else panic("on no part")
-  turns = if is_new {
-    home != @part
-  } else {
-    mark.verb is :show and not @parts[@part].has(mark.target)
-  }
+  turns = if is_new { home != @part } else { shows and not @parts[@part].has(mark.target) }
 
   if not mark.is_joined or (turns and @step_shows) {
     @end_step(edit expected)
@@ -95,13 +92,14 @@ fn Player.follow(edit self, mark: Mark, edit expected: Expected) {
   }
 
   if turns { @part = home }
-  if mark.verb is :show { @step_shows = true }
+  if shows { @step_shows = true }
   if is_new { @looks.push(:hidden) }
   for at in 0..@looks.size {
     is_named = @sheet.slide.is_under(at, mark.target)
     is_above = @sheet.slide.is_under(mark.target, at)
     match mark.verb {
-      :show => if is_named or (is_above and @looks[at] is :hidden) { @looks[at] = :bright }
+      :only if not is_named and not is_above => @looks[at] = :hidden
+      :show | :only => if is_named or (is_above and @looks[at] is :hidden) { @looks[at] = :bright }
       :dim => if is_named and @looks[at] is :bright { @looks[at] = :dim }
       :hide => if is_named { @looks[at] = :hidden }
     }

@@ -57,6 +57,8 @@ pub fn passages_in(printed: Str) -> List<List<Text>> {
   passages
 }
 
+const note_margins = ["  put   ", "  dim   ", "  hide  ", "  show  ", "  only  "]
+
 // Returns the notes at the top, and then those directly above each cue, with their rows joined up.
 // Taking them out has to leave exactly the plain copy.
 pub fn read_notes(source: Str) -> List<List<Text>> {
@@ -65,7 +67,7 @@ pub fn read_notes(source: Str) -> List<List<Text>> {
   for line in reading_copy.format(played, with_notes: true).split('\n') {
     if line.strip_prefix("  …     ") is some(more) {
       waiting[waiting.size - 1].add(" {more}")
-    } else if ["  put   ", "  dim   ", "  hide  ", "  show  "].any(verb => line.starts_with(verb)) {
+    } else if note_margins.any(margin => line.starts_with(margin)) {
       waiting.push(line.words().list().join(" "))
     } else {
       if line.starts_with("▶") {

@@ -3,7 +3,7 @@ import ./author { Author, Move, crowding_moves, write_talk }
 import ./jumbles { Scrap, Setting, jumble, text_of }
 import ./mistake { Mistake }
 import ./model
-import ./printouts { read_copy, read_deck, read_notes }
+import ./printouts { Shown, read_copy, read_deck, read_notes }
 import ./script
 import ./talk
 
@@ -111,7 +111,9 @@ fn check_rules(author: Author) {
     }
   }
 
-  // Going back changes only when things appear.
+  check_onlys(author, screens, passages)
+
+  // Going back changes only when things appear, and no only: changes a phrase's part or rows.
   expect places_in(author.source) == places_in(author.top_to_bottom())
 
   beats = talk.play(script.parse(author.source)).beats
@@ -142,6 +144,36 @@ fn check_rules(author: Author) {
       expect before.rows != screen.rows
       for word, place in before.places {
         if screen.places.get(word) is some(now) { expect now == place }
+      }
+    }
+  }
+}
+
+// As she says the word after an only:, its phrase is up and bright, with nothing but its points and
+// parents. One that another mark or a heading overtakes is left to the model.
+fn check_onlys(author: Author, screens: [Shown], passages: [List<Text>]) {
+  for index, slide in author.slides {
+    slide_end = author.slides.get(index + 1)?.spot.word else author.spoken.size
+    for at, mark in slide.marks {
+      next = slide.marks.get(at + 1)
+      is_overtaken =
+        (next?.is_joined else false) or (next?.spot.word else slide_end) == mark.spot.word
+      if mark.verb is not :only or is_overtaken { continue }
+
+      words_before = model.as_printed(author.spoken[..mark.spot.word]).size
+      var cue = 0
+      while passages[..=cue].sum(words => words.size) <= words_before { cue += 1 }
+
+      screen = screens[cue]
+      for word in slide.phrases[mark.target].words {
+        (row, _) = screen.places.get(word) else panic("not on the screen")
+        expect not screen.rows[row].starts_with("~")
+      }
+
+      for other, phrase in slide.phrases {
+        if screen.places.has(phrase.words[0]) {
+          expect slide.is_under(other, mark.target) or slide.is_under(mark.target, other)
+        }
       }
     }
   }

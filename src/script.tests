@@ -146,7 +146,7 @@ test "wherever marks fall among a word's punctuation, no cue comes between them"
 ) {
   (pair, lead) = (each(Pair.all), each(" ", "\u{a0}", "\t", " so—", " so:"))
   (word, word_marks) = each(("word", 0), ("[[word]]", 1))
-  silent = each("[[dim: first]]", "[[put: unsaid]]")
+  silent = each("[[dim: first]]", "[[only: first]]", "[[put: unsaid]]")
   source = "[[first]]{lead}{silent.repeat(outside)}{pair.opening}{silent.repeat(inside)}{word}"
     + "{silent.repeat(late)}{pair.closing}{silent.repeat(last)} next"
 
