@@ -78,7 +78,7 @@ pub fn Outline.path_to(self, at: Size) -> List<Size> {
   claim result.has(at) and @has_parents(result)
   claim is_in_order(result) and every each in result { each <= at }
   claim every outer in 0..at {
-    if @encloses(outer, at) { result.has(outer) }
+    @encloses(outer, at) == result.has(outer)
   }
 
   var path = if @phrases[at].parent is some(parent) { @path_to(parent) } else { List<Size>() }

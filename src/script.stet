@@ -80,8 +80,13 @@ pub spec fn Slide.reveals(self, at: Int, phrase: Int) -> Bool {
     and @marks[at].action is :say | :put
     and @marks[at].phrase == phrase
     and every later in at + 1..@marks.size {
-      if @marks[later].action is :change(:hide) and is_one_step(@marks, at, later) {
-        not @outline.is_in_family(phrase, @marks[later].phrase)
+      if is_one_step(@marks, at, later) {
+        named = @marks[later].phrase
+        match @marks[later].action {
+          :change(:hide) => not @outline.is_in_family(phrase, named)
+          :change(:only) => @outline.is_in_family(phrase, named) or @outline.is_in_family(named, phrase)
+          :change(:dim | :show) | :say | :put => true
+        }
       }
     }
 }
@@ -92,8 +97,13 @@ spec fn Draft.reveals(self, at: Int, phrase: Int) -> Bool {
     and @marks[at].action is :say | :put
     and @marks[at].phrase == phrase
     and every later in at + 1..@marks.size {
-      if @marks[later].action is :change(:hide) and is_one_step(@marks, at, later) {
-        not @sketch.entries[phrase].path.has(@marks[later].phrase)
+      if is_one_step(@marks, at, later) {
+        named = @marks[later].phrase
+        match @marks[later].action {
+          :change(:hide) => not @sketch.entries[phrase].path.has(named)
+          :change(:only) => @sketch.entries[phrase].path.has(named) or @sketch.entries[named].path.has(phrase)
+          :change(:dim | :show) | :say | :put => true
+        }
       }
     }
 }

@@ -93,6 +93,10 @@ pub fn Sketch.has_family_from(self, head: Size, start: Size) -> Bool {
 
 // Whether any entry from number `start` on is neither in `head`'s family nor one of its ancestors.
 pub fn Sketch.has_others_from(self, head: Size, start: Size) -> Bool {
+  claim result == any number in start..@entries.size {
+    not @entries[number].path.has(head) and not @entries[head].path.has(number)
+  }
+
   for number in start..@entries.size {
     if not @entries[number].path.has(head) and not @entries[head].path.has(number) { return true }
   }

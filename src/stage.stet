@@ -70,6 +70,13 @@ pub fn Stage.apply(edit self, verb: Verb, head: Size) {
 
 // Hides all but a phrase's family and its ancestors, since a point can't be seen without those.
 fn Stage.hide_others(edit self, head: Size) {
+  claim @outline == old @outline
+  claim every at in 0..@looks.size {
+    before = (old @looks)[at]
+    is_kept = @outline.is_in_family(at, head) or @outline.encloses(at, head)
+    @looks[at] == if is_kept or before is :unmarked { before } else { :hidden }
+  }
+
   (path, end) = (@outline.path_to(head), @outline.family_end(head))
   for at in reverse 0..@looks.size {
     if @looks[at].is_visible() and not (head <= at < end or path.has(at)) { @looks[at] = :hidden }
