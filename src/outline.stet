@@ -77,9 +77,7 @@ pub spec fn is_in_order(group: [Size]) -> Bool {
 pub fn Outline.path_to(self, at: Size) -> List<Size> {
   claim result.has(at) and @has_parents(result)
   claim is_in_order(result) and every each in result { each <= at }
-  claim every outer in 0..at {
-    @encloses(outer, at) == result.has(outer)
-  }
+  claim every outer in 0..at { @encloses(outer, at) == result.has(outer) }
 
   var path = if @phrases[at].parent is some(parent) { @path_to(parent) } else { List<Size>() }
   path.push(at)

@@ -11,6 +11,7 @@ import ./wrapping { ink }
 // on the command line, so that the slides and the reading copy can't be made with different ones.
 pub type Script { pub readonly size: SlideSize, pub readonly slides: List<Slide> }
   claim every slide in @slides { slide.reveals_every_phrase() and slide.adds_parents_first() }
+  claim every slide in @slides { changes_what_is_added(slide.marks) }
 
 pub data Slide {
   line: Int,
@@ -45,6 +46,7 @@ type Draft {
   claim every at, mark in @marks {
     every phrase in 0..mark.phrase { is_added(phrase, @marks, at) }
   }
+  claim changes_what_is_added(@marks)
   // Each phrase is revealed, and one from before `step_start` is safe from the marks still to come.
   claim every phrase in 0..@sketch.entries.size {
     any at in 0..@marks.size {
@@ -67,6 +69,13 @@ pub spec fn is_added(phrase: Int, marks: [Mark], end: Int) -> Bool {
   }
 }
 
+// Whether each mark that changes a phrase comes after the one that adds it.
+pub spec fn changes_what_is_added(marks: [Mark]) -> Bool {
+  every at, mark in marks {
+    if mark.action is :change(_) { is_added(mark.phrase, marks, at) }
+  }
+}
+
 pub spec fn Slide.adds_parents_first(self) -> Bool {
   every at, mark in @marks {
     mark.phrase < @outline.phrases.size
@@ -84,7 +93,8 @@ pub spec fn Slide.reveals(self, at: Int, phrase: Int) -> Bool {
         named = @marks[later].phrase
         match @marks[later].action {
           :change(:hide) => not @outline.is_in_family(phrase, named)
-          :change(:only) => @outline.is_in_family(phrase, named) or @outline.is_in_family(named, phrase)
+          :change(:only) =>
+            @outline.is_in_family(phrase, named) or @outline.is_in_family(named, phrase)
           :change(:dim | :show) | :say | :put => true
         }
       }
@@ -101,7 +111,8 @@ spec fn Draft.reveals(self, at: Int, phrase: Int) -> Bool {
         named = @marks[later].phrase
         match @marks[later].action {
           :change(:hide) => not @sketch.entries[phrase].path.has(named)
-          :change(:only) => @sketch.entries[phrase].path.has(named) or @sketch.entries[named].path.has(phrase)
+          :change(:only) =>
+            @sketch.entries[phrase].path.has(named) or @sketch.entries[named].path.has(phrase)
           :change(:dim | :show) | :say | :put => true
         }
       }
@@ -322,7 +333,7 @@ fn last_word_end(speech: Str) -> Size? {
 // Gives each phrase its position on the slide, now that no more can come.
 fn Draft.finish(self) -> Slide {
   claim result.marked() == @marked() and result.reveals_every_phrase()
-  claim result.speech == @speech
+  claim result.speech == @speech and changes_what_is_added(result.marks)
   claim result.adds_parents_first() and added_by(result.marks).size == result.outline.phrases.size
 
   Arrangement { outline, positions } = @sketch.arrange()

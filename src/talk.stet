@@ -29,6 +29,29 @@ spec fn Screen.shows(self, phrase: Size) -> Bool {
   any line in @lines { line.role == :phrase(phrase) }
 }
 
+spec fn Screen.shows_bright(self, phrase: Size) -> Bool {
+  @shows(phrase) and every line in @lines {
+    if line.role == :phrase(phrase) { not line.is_dim }
+  }
+}
+
+// Whether the screen has no phrases but this one, its points and its ancestors.
+spec fn Screen.shows_no_others(self, phrase: Size, outline: Outline) -> Bool {
+  every line in @lines {
+    if line.role is :phrase(at) {
+      outline.is_in_family(at, phrase) or outline.encloses(at, phrase)
+    }
+  }
+}
+
+// Whether the mark at `at` is an `only:`, and none after it and before `end` dims or hides
+// anything.
+spec fn is_standing_only(marks: [Mark], at: Int, end: Int) -> Bool {
+  0 <= at < marks.size and marks[at].action is :change(:only) and every later, mark in marks {
+    if at < later < end { mark.action is :say | :put | :change(:show) }
+  }
+}
+
 spec fn Screen.shows_parents(self, outline: Outline) -> Bool {
   every line in @lines {
     if line.role is :phrase(at) {
@@ -168,7 +191,7 @@ fn note_for(mark: Mark, outline: Outline) -> Note? {
 fn steps_of(slide: Slide, placed: Layout) -> List<Step> {
   proved require every page in placed.pages { page.has_parents(slide.outline) }
   proved require placed.has_homes(slide.outline) and slide.reveals_every_phrase()
-  proved require slide.adds_parents_first()
+  proved require slide.adds_parents_first() and script.changes_what_is_added(slide.marks)
   claim every step in result {
     step.screen.shows_parents(slide.outline) and step.screen.is_drawn_from(placed.pages)
   }
@@ -181,6 +204,22 @@ fn steps_of(slide: Slide, placed: Layout) -> List<Step> {
   claim every step in result {
     every phrase in 0..slide.outline.phrases.size {
       if step.screen.shows(phrase) { script.is_added(phrase, slide.marks, step.end) }
+    }
+  }
+
+  // The phrase that an `only:` names is on its step's screen, and bright.
+  claim every step in result {
+    every at in step.first..step.end {
+      if is_standing_only(slide.marks, at, step.end) {
+        step.screen.shows_bright(slide.marks[at].phrase)
+      }
+    }
+  }
+
+  // A step that ends with an `only:` leaves nothing else up.
+  claim every step in result {
+    if step.first < step.end and slide.marks[step.end - 1].action is :change(:only) {
+      step.screen.shows_no_others(slide.marks[step.end - 1].phrase, slide.outline)
     }
   }
 
@@ -213,6 +252,34 @@ fn steps_of(slide: Slide, placed: Layout) -> List<Step> {
 
     invariant stage.outline == slide.outline and every phrase, look in stage.looks {
       (look is not :unmarked) == script.is_added(phrase, slide.marks, at)
+    }
+
+    invariant first <= at
+      and first == (steps.last()?.end else 0)
+      and if steps.is_empty() {
+        script.is_one_step(slide.marks, -1, at - 1)
+      } else {
+        first < at
+          and offset == slide.marks[first].offset
+          and script.is_one_step(slide.marks, first, at - 1)
+      }
+
+    invariant every earlier in first..at {
+      phrase = slide.marks[earlier].phrase
+      if is_standing_only(slide.marks, earlier, at) {
+        has_revealed
+          and is_on_view(phrase, placed.pages, page, stage)
+          and stage.looks[phrase] is :bright
+      }
+    }
+
+    invariant if first < at and slide.marks[at - 1].action is :change(:only) {
+      named = slide.marks[at - 1].phrase
+      every phrase, look in stage.looks {
+        if look.is_visible() {
+          slide.outline.is_in_family(phrase, named) or slide.outline.encloses(phrase, named)
+        }
+      }
     }
 
     next_page = page_for(mark, page, placed)
@@ -293,6 +360,12 @@ fn draw(pages: [Page], page: Size, stage: Stage) -> Screen {
   claim result.shows_parents(stage.outline) and result.is_drawn_from(pages)
   claim every phrase in 0..stage.looks.size {
     result.shows(phrase) == is_on_view(phrase, pages, page, stage)
+  }
+
+  claim every line in result.lines {
+    if line.role is :phrase(at) {
+      stage.looks[at] == if line.is_dim { :dim } else { :bright }
+    }
   }
 
   lines = pages[page].rows.map(row => match row.role {
