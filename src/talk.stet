@@ -254,6 +254,7 @@ fn steps_of(slide: Slide, placed: Layout) -> List<Step> {
       (look is not :unmarked) == script.is_added(phrase, slide.marks, at)
     }
 
+    // The step that's still open has the marks from `first` on.
     invariant first <= at
       and first == (steps.last()?.end else 0)
       and if steps.is_empty() {
@@ -264,6 +265,8 @@ fn steps_of(slide: Slide, placed: Layout) -> List<Step> {
           and script.is_one_step(slide.marks, first, at - 1)
       }
 
+    // What an `only:` of that step has left on the stage, and what earlier ones left on their
+    // screens.
     invariant every earlier in first..at {
       phrase = slide.marks[earlier].phrase
       if is_standing_only(slide.marks, earlier, at) {
@@ -280,6 +283,13 @@ fn steps_of(slide: Slide, placed: Layout) -> List<Step> {
           slide.outline.is_in_family(phrase, named) or slide.outline.encloses(phrase, named)
         }
       }
+    }
+
+    invariant every step in steps {
+      step.end <= at
+        and if step.first < step.end and slide.marks[step.end - 1].action is :change(:only) {
+          step.screen.shows_no_others(slide.marks[step.end - 1].phrase, slide.outline)
+        }
     }
 
     next_page = page_for(mark, page, placed)
