@@ -42,6 +42,12 @@ grep -v '^  put ' noted | cmp - plain
 seq 5000 | sed 's/.*/[[under: item &]] [[put: -- point &]]/' >> revisited
 expect_cues revisited 10000
 
+# Each only: reaches all 1,667 parts of a slide. The last leaves a point and its parent.
+{ cat crowded; seq 20000 -20 20 | sed 's/.*/[[only: point &]]/'; } > singled
+expect_cues singled 21001
+"$PROGRAM" deck singled | tail -n 18 | awk '$2 == "•" || $2 == "–" { print $3, $4 }' > left
+printf 'parent │\npoint 20\n' | cmp - left
+
 # A cue that fills its margin still has a space after it.
 seq 100001 | sed 's/.*/# Slide/' > endless
 "$PROGRAM" read endless | grep '^▶ 100000 Slide$' > /dev/null
