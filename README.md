@@ -43,6 +43,7 @@ is read like this:
 | `[[dim: words]]` | dim an earlier phrase of this slide, with its points |
 | `[[hide: words]]` | make it vanish, with its points |
 | `[[show: words]]` | make it bright again, with its points |
+| `[[only: words]]` | do as `show:` does, and hide the slide's other phrases |
 | `[[+ …]]` | do any of those in the same advance as the mark or heading before |
 | `[[size: 60x16]]`, first in the script | set the slides' columns and rows. This is the default |
 | `\[\[`, `\]\]`, `\#`, `[[dim\: words]]` | keep punctuation as plain text |
@@ -86,9 +87,21 @@ parent. A one-dash item or a plain line still goes at the foot of the slide.
 The slide is laid out and divided as though written in its final order, so later points have their
 rows waiting.
 
+## Leaving just one thing on the slide
+In this script, the last advance leaves the heading, and "share a van" with its point, both bright:
+
+    # Choices
+    We could [[- close Mondays]], [[- share a van]], which [[-- saves most]],
+    or [[- buy less]]. [[dim: van]] Now think again. [[only: van]] This is the one.
+
+`only:` hides the other phrases that you've marked so far, on every part of the slide, and nothing
+moves. If it names a nested point, that point's parents stay too, and a dim one stays dim. Later
+phrases appear as usual, and `show:` brings back one that was hidden. As with `hide:`, it's a mistake
+to hide a phrase in the step that first reveals it, as `[[- a]] [[- b]] [[+ only: a]]` would.
+
 ## Notes in your copy
-`read --notes` has a note above a cue for each `put:`, `dim:`, `hide:` and `show:` of that advance,
-with the whole phrase that's put or named. For the script above, it prints:
+`read --notes` has a note above a cue for each `put:`, `dim:`, `hide:`, `show:` and `only:` of that
+advance, with the whole phrase that's put or named. For the script that goes back, it prints:
 
             Choices
             ═══════
@@ -112,8 +125,9 @@ Some slips could as well be plain words, so they're refused as mistakes, and not
 
 Take a mark's text, without the spaces at its ends or one joining `+` and its space. Unless it's a
 well-formed instruction or list item, it's a mistake if it begins with either of these:
-- `put`, `under`, `dim`, `hide`, `show` or `size` in any mix of capitals, then any spaces or none,
-  then `:` or `：`, as in `[[Dim: flour]]`. A size can't be joined, so `[[+ size: 40x10]]` is one too.
+- `put`, `under`, `dim`, `hide`, `show`, `only` or `size` in any mix of capitals, then any spaces or
+  none, then `:` or `：`, as in `[[Dim: flour]]`. A size can't be joined, so `[[+ size: 40x10]]` is
+  one too.
 - a run of one or more of `+`, `-`, `–` and `—`, and then a letter or a space, as in `[[-water]]`,
   `[[+dim: flour]]` and `[[– white]]`
 
@@ -130,9 +144,9 @@ characters don't count.
 To keep such words as text, put a backslash before the colon or the first sign. It appears nowhere in
 the output: `[[Show\: Hamlet]]`, `[[\--verbose]]`, `[[+ \— Mark Twain]]`, `\#baking`.
 
-`[[-5 degrees]]`, `[[+1]]`, `[[-$61,000]]`, `[[Showtime: 8]]` and a line that begins `#1` are plain
-words. So is anything but `put:` after a list item's dashes and space, as in `[[- Show: Hamlet]]`.
-Other slips, such as `[[dimm: flour]]`, are still shown as typed.
+`[[-5 degrees]]`, `[[+1]]`, `[[-$61,000]]`, `[[Showtime: 8]]`, `[[Only 3 left]]` and a line that
+begins `#1` are plain words. So is anything but `put:` after a list item's dashes and space, as in
+`[[- Show: Hamlet]]`. Other slips, such as `[[dimm: flour]]`, are still shown as typed.
 
 ## What's proved
 These hold for every script that's accepted:
@@ -145,6 +159,9 @@ These hold for every script that's accepted:
 - An advance that stays on the same part of a slide changes something, and leaves every line in its
   row, word for word, apart from phrases that vanish altogether.
 - As a slide's steps are played, no phrase is shown before the step that has its mark.
+- As they're played, the phrase that an `only:` names is on that step's screen, and bright, unless a
+  later `dim:`, `hide:` or `only:` is joined to the same advance. If the `only:` is the step's last
+  mark, the screen has no other phrases but that one's points and parents.
 - Putting a slide in its final order keeps each point under its parent, after that parent's earlier
   points.
 - What there is to say on the slides is all of your prose and the phrases that you say, in order,
@@ -166,7 +183,10 @@ slides, every kind of mark and heading, and punctuation next to the marks. They 
 - that each cue stands at its mark or heading, and that the reading copy has all of your words
 - that no phrase comes up until you've said all that's before its step, and that you never say a
   `put:`
-- that each phrase has the same part and rows as when its slide is written from top to bottom
+- that each phrase has the same part and rows as when its slide is written from top to bottom, with
+  no `only:` or other change
+- that an `only:` has left its phrase bright, with no others but its points and parents, as you say
+  the next word
 - every note, and that taking the notes out leaves exactly the plain copy
 - which steps get a warning in place of a cue
 - that a talk is refused just when something is too tall, or a step hides what it reveals
