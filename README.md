@@ -151,30 +151,34 @@ begins `#1` are plain words. So is anything but `put:` after a list item's dashe
 ## What's proved
 These hold for every script that's accepted:
 - Every heading and phrase that you marked comes up on some screen, and the slides come in order.
-- A screen has its slide's heading, some of that slide's phrases with their bullets, and the rule
-  and part number under the heading. It has no other words, so your prose stays off it.
+- A screen has no words but its slide's heading and some of that slide's phrases, so your prose
+  stays off it.
 - A heading or a phrase is never shown in part. Apart from spaces, it has just the characters that
   you marked, in order.
 - A nested point is never on a screen without the whole of its parent.
-- An advance that stays on the same part of a slide changes something, and leaves every line in its
-  row, word for word, apart from phrases that vanish altogether.
-- As a slide's steps are played, no phrase is shown before the step that has its mark.
-- As they're played, the phrase that an `only:` names is on that step's screen, and bright, unless a
-  later `dim:`, `hide:` or `only:` is joined to the same advance. If the `only:` is the step's last
-  mark, the screen has no other phrases but that one's points and parents.
-- Putting a slide in its final order keeps each point under its parent, after that parent's earlier
-  points.
-- What there is to say on the slides is all of your prose and the phrases that you say, in order,
-  with nothing from a `put:`.
+- An advance that stays on the same part of a slide changes something, and moves nothing. Every line
+  keeps its row and its words, unless its whole phrase vanishes.
+- No phrase is shown before the step that has its mark. A step is a mark or a heading, with the marks
+  that are joined to it.
+- After an `only:`, its phrase is on the screen and bright, unless a later `dim:`, `hide:` or `only:`
+  is joined to the same advance. If nothing is joined after it, the only other phrases on the screen
+  are that one's points and parents.
+- Even when you go back with `under:`, each point comes after its parent, and after that parent's
+  earlier points.
 - No screen has more rows than the size allows.
-- The reading copy's rows have one cue for each screen after the first, numbered in order from 1.
+- The reading copy has one cue for each screen after the first, numbered in order from 1.
+- The words that are gathered for your copy are all of your prose and the phrases that you say, in
+  order, with nothing from a `put:`. That they all then reach the copy, each after the right cue, is
+  only tested.
 
-The proofs begin once the script has been split into headings, marks and prose, and they stop at
-those screens and rows. So what counts as marked or as mistyped is only tested, and so is printing.
-They don't say that a good script is accepted, that a slide is divided only when it's crowded, which
-phrase a name means, which item becomes a point's parent, or which row a phrase gets. Nor do they
-cover the notes, which cue a step gets, or how your words are divided among the cues. That no heading
-or phrase is too wide is checked on every run.
+That no heading or phrase is too wide is checked on every run.
+
+Those rules rely on some things that are only tested:
+- Reading the script: what counts as marked or as mistyped, and that a good script is accepted.
+- Taking your marks as you meant them: that each `+`, `dim:`, `hide:`, `show:`, `only:` and `size:`
+  is obeyed, which phrase a name means, and which item becomes a point's parent.
+- Laying out a slide: where it's divided, its part numbers, and which row a phrase gets.
+- The output: which cue a step gets, the notes, and all printing and drawing.
 
 ## What's only tested
 Generated talks are compared with a plain model (src/model.tests). They have divided and undivided
