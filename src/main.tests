@@ -759,6 +759,65 @@ test "an only: that's a mistake is refused at its own line" with scenarios {
   with_tool(() => { expect refusal_of(source, line).contains(reason) })
 }
 
+test "a mark that would undo an only: of its step is refused, with how to keep a second phrase up"
+    with scenarios {
+  source = each(
+    """
+      # Choices
+      We could [[- close Mondays]], [[- share a van]] or [[- buy less]].
+      Two are left. [[only: van]]
+      [[+ {each("only: buy less", "hide: van", "dim: van")}]] Choose.
+
+      """,
+    """
+      # Choices
+      We could [[- share a van]], which [[-- saves most]], or [[- buy less]].
+      [[only: saves most]] Look at this.
+      [[+ dim: van]] Just this.
+
+      """,
+  )
+
+  with_tool(() => { expect refusal_of(source, 4).contains("[[+ show: …]]") })
+}
+
+test "a step with an only: can dim one of its points, and show a second phrase" with scenarios {
+  source = """
+    [[size: 20x9]]
+    # Choices
+    [[+ - close Mondays]] [[+ - share a van]] [[+ -- saves most]] [[+ - buy less]]
+    Two are left. [[only: van]] [[+ dim: saves]] [[+ show: buy less]] Choose.
+
+    """
+  expected = """
+    ┌─ start ────────────────┐
+    │  Choices               │
+    │  ────────────────────  │
+    │                        │
+    │  • close Mondays       │
+    │                        │
+    │  • share a van         │
+    │    – saves most        │
+    │                        │
+    │  • buy less            │
+    └────────────────────────┘
+
+    ┌─ ▶ 1 ──────────────────┐
+    │  Choices               │
+    │  ────────────────────  │
+    │                        │
+    │                        │
+    │                        │
+    │  • share a van         │
+    │~   – saves most        │
+    │                        │
+    │  • buy less            │
+    └────────────────────────┘
+
+    """
+  expect_printed("deck", source, expected)
+}
+
 test "a step without a cue is only a warning" with scenarios {
   with_tool(() => {
     ran = run_command("deck -", input: "[[a]]\n[[show: a]]")
