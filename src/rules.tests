@@ -1,5 +1,5 @@
 // Checks the rules in NOTES.md on generated talks, by reading both printouts.
-import ./author { Author, Move, crowding_moves, write_talk }
+import ./author { Author, Move, Verb, crowding_moves, write_talk }
 import ./jumbles { Scrap, Setting, jumble, text_of }
 import ./mistake { Mistake }
 import ./model
@@ -52,6 +52,34 @@ test "a talk is refused just when something can't fit" (
 test "a step can't hide what it reveals" (seed: u64) {
   for source in write_talk(60, 16, crowding_moves(seed)).refused {
     expect script.parse(source) fails Mistake { line: source.count("\n") + 1, problem: :never_seen }
+  }
+}
+
+// Three levels of one list, and a second item.
+type Item = top | point | subpoint | sibling | other
+
+// At the smaller size, the slide is divided.
+test "whatever is joined to an only:, its phrase is bright or the script is refused" (
+  named: Item,
+  joined: List<(Verb, Item)>,
+) {
+  rows = each(4, 16)
+  var source = "[[size: 20x{rows}]] [[- top]] [[-- point]] [[--- subpoint]] [[-- sibling]]"
+    + "[[- other]] [[hide: top]] [[+ hide: other]]\n[[only: {named.name}]]"
+  for (verb, item) in joined {
+    longer = "{source}\n[[+ {verb.name}: {item.name}]]"
+    screens = read_deck(longer, 20, rows) catch Mistake(found) {
+      expect found.line == longer.count("\n") + 1 and verb is not :show
+      continue
+    }
+
+    for cue, notes in read_notes(longer) {
+      for phrase in notes.filter_map(note => note.strip_prefix("only ")) {
+        expect screens[cue].rows.any(row => row.ends_with(" {phrase}") and not row.starts_with("~"))
+      }
+    }
+
+    source = longer
   }
 }
 

@@ -44,14 +44,6 @@ spec fn Screen.shows_no_others(self, phrase: Size, outline: Outline) -> Bool {
   }
 }
 
-// Whether the mark at `at` is an `only:`, and none after it and before `end` dims or hides
-// anything.
-spec fn is_standing_only(marks: [Mark], at: Int, end: Int) -> Bool {
-  0 <= at < marks.size and marks[at].action is :change(:only) and every later, mark in marks {
-    if at < later < end { mark.action is :say | :put | :change(:show) }
-  }
-}
-
 spec fn Screen.shows_parents(self, outline: Outline) -> Bool {
   every line in @lines {
     if line.role is :phrase(at) {
@@ -207,10 +199,10 @@ fn steps_of(slide: Slide, placed: Layout) -> List<Step> {
     }
   }
 
-  // The phrase that an `only:` names is on its step's screen, and bright.
+  // The phrase that an `only:` names is on its step's screen, and bright, whatever is joined to it.
   claim every step in result {
     every at in step.first..step.end {
-      if is_standing_only(slide.marks, at, step.end) {
+      if slide.marks[at].action is :change(:only) {
         step.screen.shows_bright(slide.marks[at].phrase)
       }
     }
@@ -269,7 +261,7 @@ fn steps_of(slide: Slide, placed: Layout) -> List<Step> {
     // screens.
     invariant every earlier in first..at {
       phrase = slide.marks[earlier].phrase
-      if is_standing_only(slide.marks, earlier, at) {
+      if slide.marks[earlier].action is :change(:only) {
         has_revealed
           and is_on_view(phrase, placed.pages, page, stage)
           and stage.looks[phrase] is :bright
