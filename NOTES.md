@@ -1,11 +1,7 @@
 # Notes
 
 ## Open questions
-- Should `only:` on a nested point leave its parents up? It "hides the slide's other phrases", but
-  rule 3 says that a point is never without its parent. So they stay, and a dim one stays dim.
-- Should `[[only: a]] [[+ dim: a]]` be refused, and the same with `hide: a` or `only: b`? Rule 12 is
-  read as being about the `only:` itself. Joined marks are carried out in order, as after a `show:`,
-  so the later one wins and that advance doesn't leave the phrase bright.
+None.
 
 ## Rules that must always hold
 1. My reading copy has exactly one cue for every advance, numbered in order, at the place where I
@@ -24,7 +20,8 @@
     copy.
 11. Going back changes only when things appear: each phrase has the same part and rows as if I had
     written the slide from top to bottom.
-12. Right after an `only:`, the phrase that I named is on the screen, and bright.
+12. On the screen that an `only:` brings up, the phrase that I named is bright, whatever is joined
+    to it.
 13. An `only:` never changes how a slide is divided, or which rows a phrase has.
 
 ## Other rules
@@ -53,7 +50,7 @@
 - `show:` and `only:` turn to the first part that has their phrase, unless the phrase is repeated on
   this one. `dim:`, `hide:` and `under:` never turn.
 - `only:` does what `show:` does, and hides the slide's other phrases on every part, apart from the
-  named phrase's parents.
+  named phrase's parents. A dim one of those stays dim.
 - `under:` is no advance and has no cue, note or warning, with or without `+`. A joined mark after it
   joins the step before it.
 - An `under:` whose point never comes, because the script ends, is a mistake too.
@@ -69,7 +66,8 @@
   or in the middle of a Chinese paragraph, the period stays after the cue.
 - The reading copy has a space between two phrases that touch, and in `[[flour ]]and`.
 - Hiding a phrase in the step that first reveals it, by `hide:` or `only:`, is a mistake. Joined marks
-  count as one step for this, even if they take several advances.
+  count as one step for this, even if they take several advances. A mark that also undoes an `only:`
+  is reported as that.
 - Names in `under:`, `dim:`, `hide:`, `show:` and `only:` ignore case, unless a whole phrase has just
   that spelling. They ignore what can't be seen, such as the kind of space. Of two identical phrases,
   they mean the later in the script, wherever it is on the slide.

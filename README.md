@@ -99,6 +99,11 @@ moves. If it names a nested point, that point's parents stay too, and a dim one 
 phrases appear as usual, and `show:` brings back one that was hidden. As with `hide:`, it's a mistake
 to hide a phrase in the step that first reveals it, as `[[- a]] [[- b]] [[+ only: a]]` would.
 
+To leave two phrases up, write `[[only: van]] [[+ show: buy less]]`. It's a mistake for a later `dim:`,
+`hide:` or `only:` of the same step to dim or hide the phrase that an `only:` names, even through its
+parent. Joined marks are one step, even if they take several advances. They can still dim or hide
+that phrase's points.
+
 ## Notes in your copy
 `read --notes` has a note above a cue for each `put:`, `dim:`, `hide:`, `show:` and `only:` of that
 advance, with the whole phrase that's put or named. For the script that goes back, it prints:
@@ -160,9 +165,8 @@ These hold for every script that's accepted:
   keeps its row and its words, unless its whole phrase vanishes.
 - No phrase is shown before the step that has its mark. A step is a mark or a heading, with the marks
   that are joined to it.
-- After an `only:`, its phrase is on the screen and bright, unless a later `dim:`, `hide:` or `only:`
-  is joined to the same advance. If nothing is joined after it, the only other phrases on the screen
-  are that one's points and parents.
+- On the screen that an `only:` brings up, its phrase is bright, whatever is joined to it. If nothing
+  is joined after it, the only other phrases on the screen are that one's points and parents.
 - Even when you go back with `under:`, each point comes after its parent, and after that parent's
   earlier points.
 - No screen has more rows than the size allows.
@@ -193,7 +197,8 @@ slides, every kind of mark and heading, and punctuation next to the marks. They 
   the next word
 - every note, and that taking the notes out leaves exactly the plain copy
 - which steps get a warning in place of a cue
-- that a talk is refused just when something is too tall, or a step hides what it reveals
+- that a talk is refused just when something is too tall, or a step hides what it reveals or undoes
+  its `only:`
 - that `present` shows the deck's screen for each cue, after any keys and changes of terminal size
 
 Other generated tests check:

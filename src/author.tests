@@ -1,5 +1,6 @@
 // Writes a talk from generated moves, and remembers what was meant by each of them.
 import random
+import ./mistake { Problem }
 
 pub type Small = Int where 0 <= it <= 3
 pub type Verb = show | dim | hide | only
@@ -53,8 +54,9 @@ pub data Slide {
 }
 
 // `paragraph_start` is a position in `spoken`. `unseen` has the phrases that the latest step
-// reveals. `refused` has the scripts that she'd have had by hiding one of those in the same step,
-// each of which ends with that mark. `returned_to` is the item that the next phrase goes under.
+// reveals, and `singled_out` those that it names with only:. `refused` has the scripts that she'd
+// have had by spoiling one of those in the same step, each of which ends with that mark.
+// `returned_to` is the item that the next phrase goes under.
 pub data Author {
   columns: Int,
   rows: Int,
@@ -63,7 +65,8 @@ pub data Author {
   paragraph_start: Int = 0,
   slides: List<Slide> = [],
   unseen: List<Int> = [],
-  refused: List<Text> = [],
+  singled_out: List<Int> = [],
+  refused: List<(Text, Problem)> = [],
   returned_to: Int? = none,
 }
 
@@ -187,14 +190,20 @@ fn Author.add_heading(edit self, title: Title) {
   @source.add("# {heading.join(" ")}\n")
   @spoken.extend(heading)
   @paragraph_start = @spoken.size
+  @start_step()
+}
+
+fn Author.start_step(edit self) {
   @unseen.clear()
+  @singled_out.clear()
 }
 
 fn Author.add_mark(edit self, is_joined: Bool, verb: Verb, target: Int, inside: Str) {
   spot = @here()
   @slide().marks.push(Mark { spot, is_joined, verb, target })
   @source.add(if is_joined { "[[+ {inside}]]" } else { "[[{inside}]]" })
-  if not is_joined { @unseen.clear() }
+  if not is_joined { @start_step() }
+  if verb is :only { @singled_out.push(target) }
 }
 
 fn Author.add_phrase(edit self, is_joined: Bool, dashes: Int, length: Int, around: Punctuation) {
@@ -290,12 +299,22 @@ fn Author.add_change(
   phrases = @slide().phrases
   target = phrases.size - 1 - Int(back) % phrases.size
   inside = "{verb.name}: {phrases[target].words[0]}"
-  is_mistake = is_joined and @unseen.any(at => @slide().is_hidden_by(at, verb, target))
-  if is_mistake { @refused.push("{@source}[[+ {inside}]]") }
+  problem = if is_joined { @problem_in_joining(verb, target) } else { none }
+  if problem is some(found) { @refused.push(("{@source}[[+ {inside}]]", found)) }
 
   if opens_word { @source.add(around.opening) }
-  @add_mark(is_joined and not is_mistake, verb, target, inside)
+  @add_mark(is_joined and problem is none, verb, target, inside)
   @close_silent_mark(around, opens_word)
+}
+
+fn Author.problem_in_joining(self, verb: Verb, target: Int) -> Problem? {
+  slide = @slide()
+  for at in @singled_out {
+    is_dimmed = verb is :dim and slide.is_under(at, target)
+    if is_dimmed or slide.is_hidden_by(at, verb, target) { return :undone_only }
+  }
+
+  if @unseen.any(at => slide.is_hidden_by(at, verb, target)) { :never_seen } else { none }
 }
 
 // Nothing is said for this mark, so its punctuation belongs to a new word after it if it

@@ -24,6 +24,7 @@ pub table Problem      | message: Str {
   unknown_phrase       | "no earlier phrase on this slide has these words"
   ambiguous_phrase     | "several phrases on this slide have these words, so quote more of the one you mean"
   never_seen           | "this hides a phrase in the step that reveals it, so nobody would see it"
+  undone_only          | "this dims or hides the phrase that an earlier only: of the same step names. To keep a second phrase up, write [[+ show: …]]"
   empty_script         | "the script is empty"
   too_tall             | "this phrase doesn't fit on a slide under its heading and parents. Shorten them, or set a larger size"
   too_deep             | "this point is nested too deeply for the slide's width"

@@ -49,9 +49,9 @@ test "a talk is refused just when something can't fit" (
   }
 }
 
-test "a step can't hide what it reveals" (seed: u64) {
-  for source in write_talk(60, 16, crowding_moves(seed)).refused {
-    expect script.parse(source) fails Mistake { line: source.count("\n") + 1, problem: :never_seen }
+test "a step can't hide what it reveals, or undo its only:" (seed: u64) {
+  for (source, problem) in write_talk(60, 16, crowding_moves(seed)).refused {
+    expect script.parse(source) fails Mistake { line: source.count("\n") + 1, problem }
   }
 }
 

@@ -11,7 +11,7 @@ import ./wrapping { ink }
 // on the command line, so that the slides and the reading copy can't be made with different ones.
 pub type Script { pub readonly size: SlideSize, pub readonly slides: List<Slide> }
   claim every slide in @slides { slide.reveals_every_phrase() and slide.adds_parents_first() }
-  claim every slide in @slides { changes_what_is_added(slide.marks) }
+  claim every slide in @slides { changes_what_is_added(slide.marks) and slide.keeps_onlys() }
 
 pub data Slide {
   line: Int,
@@ -28,7 +28,8 @@ pub type Action = say | put | change(Verb)
 pub data Mark { line: Int, offset: Size, is_joined: Bool, action: Action, phrase: Size }
 
 // A slide that's still being read. Its phrases have no positions yet, so its marks have their
-// numbers in the sketch. `step_start` is the number of phrases that it had before its latest step.
+// numbers in the sketch. `step_start` is the number of phrases that it had before its latest step,
+// and `singled_out` has those that an `only:` of that step names.
 // `last_offset` is where its latest mark stands, even an `under:`, which isn't kept in `marks`.
 type Draft {
   line: Int,
@@ -37,6 +38,7 @@ type Draft {
   marks: List<Mark> = [],
   speech: Text = "",
   step_start: Size = 0,
+  singled_out: List<Size> = [],
   last_offset: Size? = none,
 }
   claim @step_start <= @sketch.entries.size
@@ -52,6 +54,13 @@ type Draft {
     any at in 0..@marks.size {
       @reveals(at, phrase)
         and (phrase >= @step_start or not is_one_step(@marks, at, @marks.size - 1))
+    }
+  }
+  // No `only:` has been undone, and each that a joined mark could still undo is in `singled_out`.
+  claim @keeps_onlys()
+  claim every at, mark in @marks {
+    if mark.action is :change(:only) and is_one_step(@marks, at, @marks.size - 1) {
+      @singled_out.has(mark.phrase)
     }
   }
 
@@ -122,6 +131,38 @@ spec fn Draft.reveals(self, at: Int, phrase: Int) -> Bool {
 pub spec fn Slide.reveals_every_phrase(self) -> Bool {
   every phrase in 0..@outline.phrases.size {
     any at in 0..@marks.size { @reveals(at, phrase) }
+  }
+}
+
+// Whether no mark dims or hides the phrase that an earlier `only:` of its step names.
+pub spec fn Slide.keeps_onlys(self) -> Bool {
+  every later, mark in @marks {
+    every at, earlier in @marks {
+      if at < later and earlier.action is :change(:only) and is_one_step(@marks, at, later) {
+        match mark.action {
+          :change(:dim | :hide) => not @outline.is_in_family(earlier.phrase, mark.phrase)
+          :change(:only) => @outline.is_in_family(earlier.phrase, mark.phrase)
+            or @outline.is_in_family(mark.phrase, earlier.phrase)
+          :change(:show) | :say | :put => true
+        }
+      }
+    }
+  }
+}
+
+spec fn Draft.keeps_onlys(self) -> Bool {
+  every later, mark in @marks {
+    every at, earlier in @marks {
+      if at < later and earlier.action is :change(:only) and is_one_step(@marks, at, later) {
+        (kept, named) = (earlier.phrase, mark.phrase)
+        match mark.action {
+          :change(:dim | :hide) => not @sketch.entries[kept].path.has(named)
+          :change(:only) =>
+            @sketch.entries[kept].path.has(named) or @sketch.entries[named].path.has(kept)
+          :change(:show) | :say | :put => true
+        }
+      }
+    }
   }
 }
 
@@ -278,6 +319,11 @@ fn Draft.add_mark(
     }
   }
 
+  undoes_only = is_joined
+    and action is :change(verb)
+    and @singled_out.any(kept => @sketch.dims_or_hides(verb, phrase, kept))
+  if undoes_only { fail Mistake { line, problem: :undone_only } }
+
   hides_new_phrase = match action {
     :change(:hide) => @sketch.has_family_from(phrase, step_start)
     :change(:only) => @sketch.has_others_from(phrase, step_start)
@@ -289,6 +335,8 @@ fn Draft.add_mark(
   @marks.push(Mark { line, offset, is_joined, action, phrase })
   if instruction is :phrase(_, text) { @speech.add(text) }
   @step_start = step_start
+  if not is_joined { @singled_out.clear() }
+  if action is :change(:only) { @singled_out.push_unique(phrase) }
 }
 
 // A mark goes before any quote or bracket that opens in front of it, so that its cue doesn't
@@ -333,7 +381,7 @@ fn last_word_end(speech: Str) -> Size? {
 // Gives each phrase its position on the slide, now that no more can come.
 fn Draft.finish(self) -> Slide {
   claim result.marked() == @marked() and result.reveals_every_phrase()
-  claim result.speech == @speech and changes_what_is_added(result.marks)
+  claim result.speech == @speech and changes_what_is_added(result.marks) and result.keeps_onlys()
   claim result.adds_parents_first() and added_by(result.marks).size == result.outline.phrases.size
 
   Arrangement { outline, positions } = @sketch.arrange()

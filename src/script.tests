@@ -59,6 +59,15 @@ test "an only: can be joined to the step that reveals its phrase, its points or 
   expect parse(source).slides[0].marks.size == 6
 }
 
+test "an only: can't be undone until its step is over, however many advances that takes" {
+  between = each("", "[[+ only: p]]", "[[+ show: q]]", "[[under: q]] [[+ -- c]]")
+  mark = each("dim: a", "hide: a", "dim: p", "hide: p", "only: b", "only: q")
+  source = "[[size: 16x4]] [[- p]] [[-- a]] [[-- b]] [[- q]] [[only: a]] {between}\n"
+  expect parse("{source}[[+ {mark}]]") fails Mistake { line: 2, problem: :undone_only }
+  expect parse("{source}[[{mark}]]").slides.size == 1
+  expect parse("{source}[[show: a]] [[+ {mark}]]").slides.size == 1
+}
+
 test "punctuation stays with its word" {
   expect marked_speech(`I said ("[[no]]").`) == `I said |("no").`
   expect marked_speech(`[[a]] is "done"[[dim: a]] now`) == `|a is "done"| now`

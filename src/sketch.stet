@@ -2,7 +2,7 @@
 import unicode
 import ./mistake { Mistake }
 import ./outline { Outline }
-import ./tokens { without_invisibles }
+import ./tokens { Verb, without_invisibles }
 
 // `path` has the numbers of the entry's ancestors, from the top level down, and then its own.
 pub data Entry { line: Int, dashes: Size, text: Text, name: Name, path: List<Size> }
@@ -102,6 +102,16 @@ pub fn Sketch.has_others_from(self, head: Size, start: Size) -> Bool {
   }
 
   false
+}
+
+// Whether the verb, when it names `head`, dims or hides the entry with this number.
+pub fn Sketch.dims_or_hides(self, verb: Verb, head: Size, number: Size) -> Bool {
+  is_in_family = @entries[number].path.has(head)
+  match verb {
+    :dim | :hide => is_in_family
+    :only => not is_in_family and not @entries[head].path.has(number)
+    :show => false
+  }
 }
 
 // Finds the latest phrase that's exactly `words`, or else the latest that differs only in case, or

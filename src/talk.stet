@@ -184,6 +184,7 @@ fn steps_of(slide: Slide, placed: Layout) -> List<Step> {
   proved require every page in placed.pages { page.has_parents(slide.outline) }
   proved require placed.has_homes(slide.outline) and slide.reveals_every_phrase()
   proved require slide.adds_parents_first() and script.changes_what_is_added(slide.marks)
+  proved require slide.keeps_onlys()
   claim every step in result {
     step.screen.shows_parents(slide.outline) and step.screen.is_drawn_from(placed.pages)
   }

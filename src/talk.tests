@@ -103,6 +103,11 @@ test "the phrase that only: names is seen before a joined mark turns the page" {
 test "a mark that's joined to an only: is carried out after it" {
   source = "[[+ a]] [[+ b]] [[+ c]] [[only: a]]"
   expect screens("{source} [[+ show: c]]") == ["a b c", "a c"]
-  expect screens("{source} [[+ dim: a]]") == ["a b c", "(a)"]
-  expect screens("{source} [[+ only: b]]") == ["a b c", "b"]
+  expect screens("{source} [[+ show: c]] [[+ dim: c]]") == ["a b c", "a (c)"]
+}
+
+test "a mark that's joined to an only: can dim or hide the points of its phrase" {
+  source = "[[+ - p]] [[+ -- a]] [[+ -- b]] [[+ - q]] [[only: p]]"
+  expect screens("{source} [[+ dim: a]]") == ["p a b q", "p (a) b"]
+  expect screens("{source} [[+ {each("hide: a", "only: b")}]]") == ["p a b q", "p b"]
 }
