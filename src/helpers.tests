@@ -6,3 +6,7 @@ pub fn outline_of(dashes: [Size]) -> Outline {
   for at, count in dashes { _ = outline.add(at + 1, count, "p{at}") }
   outline
 }
+
+// Each of these is a black flag, and then invisible tags that spell out which one it stands for.
+pub const england = "\u{1f3f4}\u{e0067}\u{e0062}\u{e0065}\u{e006e}\u{e0067}\u{e007f}"
+pub const scotland = "\u{1f3f4}\u{e0067}\u{e0062}\u{e0073}\u{e0063}\u{e0074}\u{e007f}"

@@ -4,6 +4,7 @@ import server/scenarios {
   CommandResult, HostProcess, becomes_true, run_command, start_command, write_file,
 }
 import ./author { crowding_moves, write_talk }
+import ./helpers { england, scotland }
 import ./model
 import ./printouts { passages_in, screens_in }
 
@@ -816,6 +817,73 @@ test "a step with an only: can dim one of its points, and show a second phrase" 
 
     """
   expect_printed("deck", source, expected)
+}
+
+test "a name finds its own phrase, in Turkish, in German and by its flag" with scenarios {
+  source = """
+    # Ticaret
+    [[- İhracat]] ve [[- Net ihracat]]. [[only: ihracat]] Evet.
+
+    # Renk
+    [[- Işık]] ve [[- Mavi ışık]]. [[dim: ışık]] Peki.
+
+    # Wein
+    Man trinkt ihn [[- In Maßen]] oder [[- In Massen]], auf der [[- Straße]].
+    [[dim: STRASSE]] Nicht dort. [[only: in Maßen]] Ich rate dazu.
+
+    # Rugby
+    [[- {england} wins]] or [[- {scotland} wins]]. [[only: {england} wins]] Yes.
+
+    """
+  expected = """
+            Ticaret
+            ═══════
+
+    ▶ 1     İhracat ve
+    ▶ 2     Net ihracat.
+      only  İhracat
+    ▶ 3     Evet.
+
+    ▶ 4     Renk
+            ════
+
+    ▶ 5     Işık ve
+    ▶ 6     Mavi ışık.
+      dim   Işık
+    ▶ 7     Peki.
+
+    ▶ 8     Wein
+            ════
+
+            Man trinkt ihn
+    ▶ 9     In Maßen oder
+    ▶ 10    In Massen, auf der
+    ▶ 11    Straße.
+      dim   Straße
+    ▶ 12    Nicht dort.
+      only  In Maßen
+    ▶ 13    Ich rate dazu.
+
+    ▶ 14    Rugby
+            ═════
+
+    ▶ 15    {england} wins or
+    ▶ 16    {scotland} wins.
+      only  {england} wins
+    ▶ 17    Yes.
+
+    """
+  expect_printed("read --notes", source, expected)
+}
+
+test "a name that could be either of two spellings is refused at its own line" with scenarios {
+  source = """
+    # Wein
+    Man trinkt ihn [[- In Maßen]] oder [[- In Massen]].
+    [[only: IN MASSEN]] Ich rate dazu.
+
+    """
+  with_tool(() => { expect refusal_of(source, 3).contains("only in case") })
 }
 
 test "a step without a cue is only a warning" with scenarios {
