@@ -1,7 +1,8 @@
 # Notes
 
 ## Open questions
-None.
+- Do `I` and `İ` differ only in case? Both are capitals of `i`, so they're taken to. Then
+  `[[only: IHRACAT]]` leaves "İhracat", and not "Net ihracat".
 
 ## Rules that must always hold
 1. My reading copy has exactly one cue for every advance, numbered in order, at the place where I
@@ -23,6 +24,8 @@ None.
 12. On the screen that an `only:` brings up, the phrase that I named is bright, whatever is joined
     to it.
 13. An `only:` never changes how a slide is divided, or which rows a phrase has.
+14. The phrase that a name acts on has that name's words in it, apart from case and what can't be
+    seen.
 
 ## Other rules
 - A step is marked at the place in the prose where it happens, and never by a number.
@@ -68,11 +71,10 @@ None.
 - Hiding a phrase in the step that first reveals it, by `hide:` or `only:`, is a mistake. Joined marks
   count as one step for this, even if they take several advances. A mark that also undoes an `only:`
   is reported as that.
-- Names in `under:`, `dim:`, `hide:`, `show:` and `only:` ignore case, unless a whole phrase has just
-  that spelling. They ignore what can't be seen, such as the kind of space. Of two identical phrases,
-  they mean the later in the script, wherever it is on the slide.
+- Of two identical phrases, a name means the later in the script, wherever it is on the slide. A part
+  of them is still refused, since two phrases have it.
 - Part of a name needn't be whole words, which Chinese relies on. So `[[hide: art]]` hides "start" if
-  nothing else on the slide has those letters.
+  nothing else on the slide has those letters. But it can't have half of a flag, or of a `ß`.
 - A point can only nest under a list item, and not under a plain line.
 - A phrase is never divided between parts. One that doesn't fit under its heading and parents is a
   mistake. A word that's wider than a row is split.

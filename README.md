@@ -48,15 +48,28 @@ is read like this:
 | `[[size: 60x16]]`, first in the script | set the slides' columns and rows. This is the default |
 | `\[\[`, `\]\]`, `\#`, `[[dim\: words]]` | keep punctuation as plain text |
 
-Each mark but `under:` is one advance unless it begins with `+`. To name an earlier phrase, quote all
-of it, or a part that no other phrase on the slide has. A mark may run over several lines of a
-paragraph.
+Each mark but `under:` is one advance unless it begins with `+`. A mark may run over several lines of
+a paragraph.
 
 A crowded slide is divided between its items. An item stays with its points if they fit on one part,
 and otherwise it's repeated above them.
 
 A mistake in the script is reported with its line, and exits with 1. A wrong command line or an
 unreadable file exits with 2, and lost output or a missing terminal with 3.
+
+## Naming a phrase
+To name an earlier phrase, quote all of it, or a part that no other phrase on the slide has. A name
+means the first of these that there is:
+1. A whole phrase with exactly that spelling.
+2. A whole phrase that differs from it only in case. If there are several, and they aren't all spelled
+   alike, the name is a mistake, as `IN MASSEN` is after "In Maßen" and "In Massen".
+3. The one phrase that has it as a part, in any case.
+
+Of identical whole phrases, it means the later.
+
+`İ` counts as a capital of `i`, `I` as a capital of both `i` and `ı`, and `SS` as a capital of `ß`. But
+`ß` isn't `ss`, and `ı` isn't `i`. Names ignore what can't be seen, such as the kind of space, and one
+flag is never another.
 
 ## Words that you don't say, and going back
 This script lists two choices, and then returns to each:
@@ -207,7 +220,8 @@ Other generated tests check:
 - that a mark or a line is refused just when it's mistyped, and that one backslash then keeps its
   words, for every short run of signs, verbs, spaces and letters of several alphabets
 - that quoting all of a phrase finds it, among others that look much like it
+- which phrase a name means, whole or in part, against a plain version of the rule
+  (src/naming.tests), with Turkish, German and Greek letters and with flags
 - that the reading copy keeps words apart, and keeps each with its quotes and punctuation
 
-Finding a phrase by part of its words, the mistakes with `under:`, the other mistakes and the exit
-codes are tested on examples.
+The mistakes with `under:`, the other mistakes and the exit codes are tested on examples.

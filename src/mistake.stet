@@ -23,6 +23,7 @@ pub table Problem      | message: Str {
   under_without_point  | "the next phrase needs one dash more than the item that this under: names, and has to come before any other under: or heading"
   unknown_phrase       | "no earlier phrase on this slide has these words"
   ambiguous_phrase     | "several phrases on this slide have these words, so quote more of the one you mean"
+  ambiguous_case       | "several phrases on this slide differ from this name only in case, so spell it exactly as the one you mean"
   never_seen           | "this hides a phrase in the step that reveals it, so nobody would see it"
   undone_only          | "this dims or hides the phrase that an earlier only: of the same step names. To keep a second phrase up, write [[+ show: …]]"
   empty_script         | "the script is empty"

@@ -1,20 +1,11 @@
 // The phrases of one slide that have been marked so far, in the order of the script.
-import unicode
 import ./mistake { Mistake }
+import ./naming { Name }
 import ./outline { Outline }
-import ./tokens { Verb, without_invisibles }
+import ./tokens { Verb }
 
 // `path` has the numbers of the entry's ancestors, from the top level down, and then its own.
 pub data Entry { line: Int, dashes: Size, text: Text, name: Name, path: List<Size> }
-
-// Texts that look the same have the same `spelling`, however they were typed. `key` ignores case
-// too.
-pub type Name { spelling: Text, key: Text }
-
-fn Name.new(text: Str) -> Name {
-  spelling = unicode.nfc(unicode.words(without_invisibles(text)).join(" "))
-  Name { spelling, key: unicode.name_key(spelling) }
-}
 
 // An `under:` that's still waiting for its point.
 type Return { line: Int, item: Size }
@@ -114,19 +105,28 @@ pub fn Sketch.dims_or_hides(self, verb: Verb, head: Size, number: Size) -> Bool 
   }
 }
 
-// Finds the latest phrase that's exactly `words`, or else the latest that differs only in case, or
-// else the only one that contains them.
+// Finds the latest phrase that's exactly `words`, or else the latest that differs only in case if
+// all of those are spelled alike, or else the only one that contains them.
 pub fn Sketch.find(self, line: Int, words: Str) -> Size {
   claim if succeeds { result < @entries.size }
 
   wanted = Name(words)
-  whole = @entries.find_last_where(entry => entry.name.spelling == wanted.spelling)
-    else @entries.find_last_where(entry => entry.name.key == wanted.key)
-  if whole is some(at) { return at }
+  exact = @entries.find_last_where(entry => entry.name.spelling == wanted.spelling)
+  if exact is some(at) { return at }
+
+  if @entries.find_last_where(entry => entry.name.equals_no_case(wanted)) is some(at) {
+    spelling = @entries[at].name.spelling
+    has_rival = @entries[..at].any(
+      entry => entry.name.spelling != spelling and entry.name.equals_no_case(wanted)
+    )
+
+    if has_rival { fail Mistake { line, problem: :ambiguous_case } }
+    return at
+  }
 
   var found: Size? = none
   for at, entry in @entries {
-    if not entry.name.key.contains(wanted.key) { continue }
+    if not entry.name.contains_no_case(wanted) { continue }
     if found is not none { fail Mistake { line, problem: :ambiguous_phrase } }
     found = at
   }

@@ -20,7 +20,8 @@ test "a point can't skip a level, or nest under a plain line" {
 test "a phrase is found by all of its words, or by some that no other has" {
   var sketch = Sketch()
   for text in ["Rye", "rye flour", "Épeautre flour", "rye"] { _ = sketch.add(1, 1, text) }
-  expect sketch.find(9, "RYE") == 3
+  expect sketch.find(9, "RYE FLOUR") == 1
+  expect sketch.find(9, "RYE") fails Mistake { line: 9, problem: :ambiguous_case }
   expect sketch.find(9, "rye f") == 1
   expect sketch.find(9, "épeautre") == 2
   expect sketch.find(9, "flour") fails Mistake { line: 9, problem: :ambiguous_phrase }
@@ -37,6 +38,19 @@ test "quoting all of a phrase doesn't find another" {
   expect sketch_with(["Polish", "polish"]).find(9, "Polish") == 0
   expect sketch_with(["cafe\u{301}", "café noir"]).find(9, "café") == 0
   expect sketch_with(["10\u{a0}kg", "110 kg"]).find(9, "10 kg") == 0
+}
+
+test "of identical phrases, a name in another case means the later" {
+  expect sketch_with(["Rye", "Rye", "rye flour"]).find(9, "RYE") == 1
+}
+
+test "a part can be typed without its ligature, or end before a vowel sign" {
+  expect sketch_with(["ﬁne ﬂour", "salt"]).find(9, "Flour") == 0
+  expect sketch_with(["भारतीय", "salt"]).find(9, "भारत") == 0
+}
+
+test "an İ is the same whether its dot is typed apart, or kept in lower case" {
+  expect sketch_with(["İz", "Net iz"]).find(9, each("I\u{307}z", "i\u{307}z")) == 0
 }
 
 // Words that are easy to mix up. Each can be written in two ways that look the same.
