@@ -886,6 +886,60 @@ test "a name that could be either of two spellings is refused at its own line" w
   with_tool(() => { expect refusal_of(source, 3).contains("only in case") })
 }
 
+test "a number on a slide goes whole to the next row, unless it's wider than one" with scenarios {
+  source = """
+    [[size: 20x9]]
+    # 一共卖出了蛋糕约1250000件
+    [[- 去年一共卖出了1,250,000件]]
+    [[+ - 约3.14159265358979323846]]
+
+    """
+  expected = """
+    ┌─ start ────────────────┐
+    │  一共卖出了蛋糕约      │
+    │  1250000件             │
+    │  ────────────────────  │
+    │                        │
+    │                        │
+    │                        │
+    │                        │
+    │                        │
+    │                        │
+    └────────────────────────┘
+
+    ┌─ ▶ 1 ──────────────────┐
+    │  一共卖出了蛋糕约      │
+    │  1250000件             │
+    │  ────────────────────  │
+    │                        │
+    │  • 去年一共卖出了      │
+    │    1,250,000件         │
+    │                        │
+    │  • 约3.14159265358979  │
+    │    323846              │
+    └────────────────────────┘
+
+    """
+  expect_printed("deck", source, expected)
+}
+
+test "a number in the copy goes whole to the next row" with scenarios {
+  source = """
+    # 销量
+    我们去年在全国各地的门店一共卖出了面包和蛋糕以及其他产品约1250000件。
+
+    """
+  expected = """
+            销量
+            ════
+
+            我们去年在全国各地的门店一共卖出了面包和蛋糕以及其他产品约
+            1250000件。
+
+    """
+  expect_printed("read", source, expected)
+}
+
 test "a step without a cue is only a warning" with scenarios {
   with_tool(() => {
     ran = run_command("deck -", input: "[[a]]\n[[show: a]]")
