@@ -26,6 +26,7 @@
 13. An `only:` never changes how a slide is divided, or which rows a phrase has.
 14. The phrase that a name acts on has that name's words in it, apart from case and what can't be
     seen.
+15. A number that fits on a row is never split across rows.
 
 ## Other rules
 - A step is marked at the place in the prose where it happens, and never by a number.
@@ -77,7 +78,9 @@
   nothing else on the slide has those letters. But it can't have half of a flag, or of a `ß`.
 - A point can only nest under a list item, and not under a plain line.
 - A phrase is never divided between parts. One that doesn't fit under its heading and parents is a
-  mistake. A word that's wider than a row is split.
+  mistake.
+- An invisible character doesn't end a number. A cue that I mark inside one still starts a new row of
+  my copy, as rule 1 requires.
 - A size is from 16x4 to 1000x1000. `present` asks for a larger terminal if the slide doesn't fit,
   and keys still advance while it asks.
 - A script is UTF-8, with no control characters but tabs and line endings. Only one mistake is

@@ -54,6 +54,11 @@ a paragraph.
 A crowded slide is divided between its items. An item stays with its points if they fit on one part,
 and otherwise it's repeated above them.
 
+A word that's wider than a row is split, and so is a sentence without spaces, on the slides and in
+your copy. A number that would be cut goes whole to the next row, unless it's wider than a row itself.
+A number is a run of digits, of any script, with any `.` or `,` that stands between two of them, as in
+`1,250,000.50`.
+
 A mistake in the script is reported with its line, and exits with 1. A wrong command line or an
 unreadable file exits with 2, and lost output or a missing terminal with 3.
 
@@ -222,6 +227,7 @@ Other generated tests check:
 - that quoting all of a phrase finds it, among others that look much like it
 - which phrase a name means, whole or in part, against a plain version of the rule
   (src/naming.tests), with Turkish, German and Greek letters and with flags
+- that a number which fits on a row is never cut, in a heading, a phrase, your copy or a note
 - that the reading copy keeps words apart, and keeps each with its quotes and punctuation
 
 The mistakes with `under:`, the other mistakes and the exit codes are tested on examples.

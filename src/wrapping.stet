@@ -7,7 +7,8 @@ pub spec fn ink(text: [u8]) -> [u8] { text.filter(byte => not byte.is_space()) }
 pub spec fn ink_of_all(texts: [Text]) -> [u8] { texts.flat_map(text => ink(text)) }
 
 // Rows end between words. A word that's wider than a row, such as a URL or a sentence of Chinese,
-// is split between its characters. Only a row of one character can be wider than `columns`.
+// is split between its characters, but not inside a number that fits on a row. Only a row of one
+// character can be wider than `columns`.
 pub fn wrap(text: Str, columns: Int) -> List<Text> {
   // Nothing is lost, added or put out of order.
   claim ink_of_all(result) == ink(text)
@@ -29,13 +30,24 @@ pub fn wrap(text: Str, columns: Int) -> List<Text> {
     used = 0
 
     // A `for` loop wouldn't tell the proof that it stops only at the end of the word.
-    var characters = unicode.graphemes(word)
+    var characters = unicode.graphemes(word), number_end = 0
     while not characters.rest.is_empty() {
       invariant ink_of_all(rows) + ink(characters.rest) == so_far
 
+      at = word.size - characters.rest.size
       character = characters.next() else panic("some text is left")
       character_width = unicode.display_width(character)
-      if used > 0 and used + character_width > columns {
+
+      // A number's first digit needs room for all of it, if any row has that much.
+      var needed = character_width
+      if at >= number_end and is_digit(character) {
+        number = number_at_start(word[at..])
+        number_end = at + number.size
+        number_width = unicode.display_width(number)
+        if number_width <= columns { needed = number_width }
+      }
+
+      if used > 0 and used + needed > columns {
         rows.push("")
         used = 0
       }
@@ -46,6 +58,26 @@ pub fn wrap(text: Str, columns: Int) -> List<Text> {
   }
 
   rows
+}
+
+fn is_digit(character: Str) -> Bool { character.chars.any(unicode.is_digit) }
+
+// A number is a run of digits, with any . or , that stands between two of them. What has no width
+// doesn't end one. The text begins with a digit.
+fn number_at_start(text: Str) -> Str {
+  var end = 0, seen = 0, follows_digit = false
+  for character in unicode.graphemes(text) {
+    seen += character.size
+    if is_digit(character) {
+      (end, follows_digit) = (seen, true)
+    } else if follows_digit and character is "." | "," {
+      follows_digit = false
+    } else if unicode.display_width(character) > 0 {
+      break
+    }
+  }
+
+  text[..end]
 }
 
 fn add_to_last(edit rows: List<Text>, text: Str) {
