@@ -940,6 +940,31 @@ test "a number in the copy goes whole to the next row" with scenarios {
   expect_printed("read", source, expected)
 }
 
+test "a space at the end of a phrase stays in the copy, except before closing punctuation"
+    with scenarios {
+  source = """
+    # Bread
+    It [[- costs ]]$5, and [[- she said ]]"no" to [[- rye ]](dark) and
+    [[- white ]]bread. Take [[- flour ]], then "[[- salt ]]" and [[- oil ]]& water.
+
+    """
+  expected = """
+            Bread
+            ═════
+
+            It
+    ▶ 1     costs $5, and
+    ▶ 2     she said "no" to
+    ▶ 3     rye (dark) and
+    ▶ 4     white bread. Take
+    ▶ 5     flour, then
+    ▶ 6     "salt" and
+    ▶ 7     oil & water.
+
+    """
+  expect_printed("read", source, expected)
+}
+
 test "a step without a cue is only a warning" with scenarios {
   with_tool(() => {
     ran = run_command("deck -", input: "[[a]]\n[[show: a]]")
