@@ -68,6 +68,58 @@ test "each word is read by itself, wherever its spaces fall" (sayings: List<(Say
   expect read_copy(source).flat_map(passage => passage) == words
 }
 
+// Returns the copy's words on one line, for a script whose marks are all joined to the first.
+fn words_after_first(source: Str) -> Text { read_copy("[[first]] {source}")[1][1..].join(" ") }
+
+const closers: List<Text> = [
+  ".", ",", ";", ":", "!", "?", "…", ")", "}", "”", "’", "»", "\"", "'", "。", "」",
+]
+
+const other_signs: List<Text> = [
+  "$", "€", "&", "%", "#", "@", "*", "/", "+", "-", "—", "(", "「", "¿", "„", "🙂",
+]
+
+type Sign = Int where 0 <= it < closers.size + other_signs.size
+
+test "a phrase's last space is dropped just before closing punctuation that no word touches" (
+  picks: List<(Sign, Bool)>,
+) {
+  padding = each(" ", "\u{a0}", "\n")
+  (typed, read) =
+    each((" next", " next"), ("", ""), ("next", "next"), ("5", "5"), ("[[+ next]]", "next"))
+
+  // Marks that say nothing can fall anywhere among the signs.
+  var written = "", signs = "", all_close = true
+  for (pick, follows_silent_mark) in picks.first_items(3) {
+    sign = (closers + other_signs)[pick]
+    written.add(if follows_silent_mark { "[[+ put: unsaid]]{sign}" } else { sign })
+    signs.add(sign)
+    all_close = all_close and closers.has(sign)
+  }
+
+  is_touched = read is "next" | "5"
+  space = if all_close and not is_touched { "" } else { " " }
+  expect words_after_first("[[+ word{padding}]]{written}{typed}") == "word{space}{signs}{read}"
+}
+
+test "after a phrase's last space, a quote that could open or close goes by what follows it" {
+  (after, expected) = each(
+    ("« oui »", "word « oui »"),
+    ("«. Dann", "word«. Dann"),
+    ("“ und", "word“ und"),
+    ("“… shall", "word “… shall"),
+    ("‘... shall", "word ‘... shall"),
+    ("”... and", "word”... and"),
+  )
+
+  expect words_after_first("[[+ word ]]{after}") == expected
+}
+
+test "an invisible character beside closing punctuation isn't a word that touches it" {
+  after = each("\u{200f}, and", ",\u{200f} and")
+  expect words_after_first("[[+ word ]]{after}") == "word{after}"
+}
+
 test "punctuation or the rest of a word can still touch a phrase" {
   expect lines_of("[[ flour ]], [[+ egg]]s") == ["▶ 1     flour, eggs"]
 }
