@@ -68,7 +68,10 @@
   after a `put:`, `under:`, `dim:`, `hide:`, `show:` or `only:` goes back to the word before, if the
   paragraph has one and no other word touches it. So in `[[dim: a]].NET`, in `done [[dim: a]].[[b]]`
   or in the middle of a Chinese paragraph, the period stays after the cue.
-- The reading copy has a space between two phrases that touch, and in `[[flour ]]and`.
+- The reading copy has a space between two phrases that touch.
+- After a space at the end of a phrase, a quote with no word touching it is taken to close, so the
+  space goes. It's taken to open if it's a lone `«` or `‹`, or a left-hand quote before an ellipsis,
+  as in `[[said ]]“… shall`.
 - Hiding a phrase in the step that first reveals it, by `hide:` or `only:`, is a mistake. Joined marks
   count as one step for this, even if they take several advances. A mark that also undoes an `only:`
   is reported as that.

@@ -51,6 +51,10 @@ is read like this:
 Each mark but `under:` is one advance unless it begins with `+`. A mark may run over several lines of
 a paragraph.
 
+A space at the end of a spoken phrase stays in your copy, so `[[- costs ]]$5` reads `costs $5`. The
+exception is before closing punctuation that no other word touches: `[[- flour ]], and` reads
+`flour, and`.
+
 A crowded slide is divided between its items. An item stays with its points if they fit on one part,
 and otherwise it's repeated above them.
 
@@ -229,5 +233,6 @@ Other generated tests check:
   (src/naming.tests), with Turkish, German and Greek letters and with flags
 - that a number which fits on a row is never cut, in a heading, a phrase, your copy or a note
 - that the reading copy keeps words apart, and keeps each with its quotes and punctuation
+- that a space at the end of a phrase stays, except before closing punctuation that no word touches
 
 The mistakes with `under:`, the other mistakes and the exit codes are tested on examples.

@@ -58,3 +58,16 @@ pub fn closing_at_start(text: Str, is_before_word: Bool) -> Str {
   // French has a space after a quote that opens.
   if ends_word and run.chars.first() is not some('«' | '‹') { run } else { "" }
 }
+
+// Whether a space that's typed before `text` has to be kept. It doesn't if the text has its own, or
+// begins with closing punctuation that no word touches. Unless the text ends with a space, a word
+// comes right after it.
+pub fn needs_space_before(text: Str) -> Bool {
+  (run, rest) = unicode.split_prefix_where(text, can_close)
+  is_touched = not (rest.chars.first() is some(next) and next.is_space())
+
+  // A quote can open with no word touching it, as in « oui » and “… shall not perish”.
+  (quotes, after) = unicode.split_prefix_where(run, c => kind_of(c) is :left_quote)
+  is_elided = not quotes.is_empty() and (after.starts_with("…") or after.starts_with("..."))
+  is_touched or is_elided or run is "«" | "‹"
+}

@@ -2,6 +2,7 @@
 import scan
 import unicode
 import ./mistake { Mistake }
+import ./punctuation
 
 pub type Verb = show | dim | hide | only
 
@@ -30,7 +31,14 @@ type OpenMark { line: Int, raw: Text = "" }
 
 // What was said last. A padded phrase has a space before its ]].
 type Said = prose | phrase | padded_phrase
-type Lexer { tokens: List<Token> = [], open_mark: OpenMark? = none, said: Said = :prose }
+
+// `after_padding` has the position of each piece of prose that's said right after a padded phrase.
+type Lexer {
+  tokens: List<Token> = [],
+  open_mark: OpenMark? = none,
+  said: Said = :prose,
+  after_padding: List<Size> = [],
+}
 
 const special = ascii_set(`\[]`)
 
@@ -43,6 +51,7 @@ pub fn split(source: [u8]) -> List<Token> {
   }
 
   lexer.end_paragraph(line)
+  lexer.restore_spaces()
   lexer.tokens
 }
 
@@ -111,12 +120,33 @@ fn Lexer.add_mark(edit self, line: Int, raw: Str) {
   @tokens.push(Token { line, content })
 }
 
-// The space in `[[flour ]]and` parts two words, but the one in `[[ flour ]],` is only padding.
 fn Lexer.add_prose(edit self, line: Int, text: Str) {
-  starts_word = text.chars.first() is some(c) and (unicode.is_letter(c) or unicode.is_digit(c))
-  gap = if @said is :padded_phrase and starts_word { " " } else { "" }
-  @tokens.push(Token { line, content: :prose(gap + text) })
+  if @said is :padded_phrase { @after_padding.push(@tokens.size) }
+  @tokens.push(Token { line, content: :prose(text) })
   @said = :prose
+}
+
+// The space in `[[flour ]]and` parts two words, but the one in `[[ flour ]],` is only padding. This
+// is done last, since the word that touches a piece of punctuation may be in a later token.
+fn Lexer.restore_spaces(edit self) {
+  for at in @after_padding {
+    is_needed = punctuation.needs_space_before(without_invisibles(prose_at_start(@tokens[at..])))
+    if is_needed and edit @tokens[at].content is :prose(text) { text.insert(0, " ") }
+  }
+}
+
+// Returns what's said until the next spoken phrase, or the end of the paragraph.
+fn prose_at_start(ahead: [Token]) -> Text {
+  var said = ""
+  for token in ahead {
+    match token.content {
+      :prose(text) => said.add(text)
+      :mark(_, :put(_, _) | :change(_, _) | :under(_)) => {}
+      :mark(_, :phrase(_, _)) | :size(_) | :heading(_) | :paragraph_end => break
+    }
+  }
+
+  said
 }
 
 // Stops before the next [[ or ]] that isn't escaped, or at the end.
