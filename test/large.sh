@@ -48,6 +48,28 @@ expect_cues singled 21001
 "$PROGRAM" deck singled | tail -n 18 | awk '$2 == "•" || $2 == "–" { print $3, $4 }' > left
 printf 'parent │\npoint 20\n' | cmp - left
 
+# One step has 100,000 only:s, and its last mark would undo them.
+{ echo '[[- kept]] [[- other]] [[only: kept]]'; seq 100000 | sed 's/.*/[[+ only: KEPT]]/'; } > joined
+expect_cues joined 3
+code=0
+{ cat joined; echo '[[+ dim: kept]]'; } | timeout 60 "$PROGRAM" read - 2> err || code=$?
+test "$code" = 1
+grep -q '^-:100002: this dims or hides' err
+
+# Each of these names is part of a phrase, in another case.
+{ echo '# One slide'; seq 5000 | sed 's/.*/[[- Işık & Straße]]/'; } > cased
+seq 5000 | sed 's/.*/[[show: ışık & STRASSE]] [[+ dim: K & STRA]]/' >> cased
+test "$(timeout 60 "$PROGRAM" read --notes cased | grep -c '^  dim   Işık')" = 5000
+
+# A sentence without spaces has 200,000 numbers, and then one of a million digits.
+{ seq 200000 | sed 's/.*/约1,250,000件/'; seq 100000 | sed 's/.*/7777777777/'; } | tr -d '\n' > figures
+timeout 60 "$PROGRAM" read figures > rows
+test "$(grep -o '1,250,000' rows | wc -l)" -eq 200000
+
+# Each of these spaces depends on what's said after it.
+{ echo '# One slide'; seq 100000 | sed 's/.*/[[- costs ]]$& or [[+ - less ]],/'; } > padded
+test "$(timeout 60 "$PROGRAM" read padded | grep -c 'costs \$[0-9]* or')" = 100000
+
 # A cue that fills its margin still has a space after it.
 seq 100001 | sed 's/.*/# Slide/' > endless
 "$PROGRAM" read endless | grep '^▶ 100000 Slide$' > /dev/null
