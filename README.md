@@ -74,11 +74,11 @@ means the first of these that there is:
    alike, the name is a mistake, as `IN MASSEN` is after "In Maßen" and "In Massen".
 3. The one phrase that has it as a part, in any case.
 
-Of identical whole phrases, it means the later.
+Of identical whole phrases, it means the later in the script, wherever it is on the slide.
 
-`İ` counts as a capital of `i`, `I` as a capital of both `i` and `ı`, and `SS` as a capital of `ß`. But
-`ß` isn't `ss`, and `ı` isn't `i`. Names ignore what can't be seen, such as the kind of space, and one
-flag is never another.
+`İ` counts as a capital of `i`, `I` as a capital of both `i` and `ı`, and `SS` as a capital of `ß`. So
+`I` and `İ` differ only in case. But `ß` isn't `ss`, and `ı` isn't `i`. Names ignore what can't be seen,
+such as the kind of space, and one flag is never another.
 
 ## Words that you don't say, and going back
 This script lists two choices, and then returns to each:
@@ -102,7 +102,7 @@ A phrase that's put is like any other on the slide, and can be named. In your co
 its cue.
 
 After `under:`, the next phrase must have one dash more than the item, and come before any other
-`under:` or heading. Otherwise, or if it names a plain line, the `under:` is a mistake. Points then
+`under:`, any heading and the end of the script. Otherwise, or if it names a plain line, the `under:` is a mistake. Points then
 nest as though that item had just been written, and each goes below everything already under its
 parent. A one-dash item or a plain line still goes at the foot of the slide.
 
