@@ -1,7 +1,7 @@
 // Prints every screen of a talk as plain text, each in a box.
 import unicode
+import ./slide_size { SlideSize }
 import ./talk { Screen, Talk }
-import ./tokens { SlideSize }
 
 // How a cue is written, wherever it appears.
 pub fn cue_label(cue: Int) -> Text { "▶ {cue}" }

@@ -4,7 +4,7 @@ import unicode
 import ./division
 import ./mistake { Mistake }
 import ./outline { Outline, Phrase, is_in_order }
-import ./tokens { SlideSize }
+import ./slide_size { SlideSize }
 import ./wrapping { ink, ink_of_all, wrap }
 
 pub type Role = heading | spacing | phrase(Size)

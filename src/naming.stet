@@ -1,6 +1,6 @@
 // Compares a name with a phrase, apart from case and what can't be seen.
 import unicode
-import ./tokens { without_invisibles }
+import ./unseen { without_invisibles }
 
 // Texts that look the same have the same `spelling`, however they were typed. `letters` is that in
 // lower case, but for I and S, which can each stand for two letters. `key` blurs those letters too,

@@ -4,7 +4,9 @@ import ./mistake { Mistake }
 import ./outline { Outline }
 import ./punctuation
 import ./sketch { Arrangement, Sketch }
-import ./tokens { Instruction, SlideSize, Token, Verb }
+import ./slide_size { SlideSize }
+import ./tokens { Instruction, Token }
+import ./verb { Verb }
 import ./wrapping { ink }
 
 // The size decides where slides are divided, and so where the cues are. It's in the script, and not

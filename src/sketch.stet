@@ -2,7 +2,7 @@
 import ./mistake { Mistake }
 import ./naming { Name }
 import ./outline { Outline }
-import ./tokens { Verb }
+import ./verb { Verb }
 
 // `path` has the numbers of the entry's ancestors, from the top level down, and then its own.
 pub data Entry { line: Int, dashes: Size, text: Text, name: Name, path: List<Size> }

@@ -1,6 +1,6 @@
 // How each phrase of a slide looks, as the steps go by.
 import ./outline { Outline }
-import ./tokens { Verb }
+import ./verb { Verb }
 
 // An unmarked phrase is one that the talk hasn't come to yet.
 pub type Look = unmarked | hidden | dim | bright

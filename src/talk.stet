@@ -2,8 +2,8 @@
 import ./layout { Layout, Page, Role, Row, ink_for, is_made_of }
 import ./outline { Outline }
 import ./script { Mark, Script, Slide }
+import ./slide_size { SlideSize }
 import ./stage { Stage }
-import ./tokens { SlideSize }
 
 pub data Line { text: Text, role: Role, is_dim: Bool = false }
 

@@ -3,19 +3,15 @@ import scan
 import unicode
 import ./mistake { Mistake }
 import ./punctuation
-
-pub type Verb = show | dim | hide | only
+import ./slide_size { Columns, Rows, SlideSize }
+import ./unseen { from_first_visible, is_unseen, split_gap, without_invisibles }
+import ./verb { Verb }
 
 pub type Instruction =
   | phrase(dashes: Size, text: Text)  // A list item has a dash for each level, and a line has none.
   | put(dashes: Size, text: Text)     // a phrase that's shown without being said
   | change(verb: Verb, words: Text)
   | under(words: Text)
-
-// A size leaves room for a heading and one short item, and is no larger than a terminal could be.
-pub type Columns = Int where 16 <= it <= 1000
-pub type Rows = Int where 4 <= it <= 1000
-pub data SlideSize { columns: Columns = 60, rows: Rows = 16 }
 
 pub type Content =
   | size(SlideSize)
@@ -216,28 +212,6 @@ fn split_signs(text: Str, is_sign: fn(Char) -> Bool) -> (Size, Str) {
   )
 
   (without_invisibles(run).char_count(), after)
-}
-
-// Word processors and keyboards put in other kinds of space, and characters that have no width.
-fn is_unseen(c: Char) -> Bool { c.is_space() or unicode.is_default_ignorable(c) }
-
-fn from_first_visible(text: Str) -> Str { unicode.split_prefix_where(text, is_unseen).1 }
-
-pub fn without_invisibles(text: Str) -> Text {
-  var visible = ""
-  for c in text.chars {
-    if not unicode.is_default_ignorable(c) { visible.push_char(c) }
-  }
-
-  visible
-}
-
-// Splits after the last space that comes before anything visible. So a mark that sets the direction
-// of the first word stays with that word.
-fn split_gap(text: Str) -> (Str, Str) {
-  (blank, _) = unicode.split_prefix_where(text, is_unseen)
-  (gap, _) = unicode.split_suffix_where(blank, c => not c.is_space())
-  (gap, text[gap.size..])
 }
 
 fn read_mark(line: Int, raw: Str) -> Content {
