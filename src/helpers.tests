@@ -1,4 +1,9 @@
 import ./outline { Outline }
+import ./tokens { Content }
+
+// Returns what a script is split into, without the line numbers.
+pub fn contents(source: Str) -> List<Content> { tokens.split(source).map(token => token.content) }
+pub fn first(source: Str) -> Content { contents(source)[0] }
 
 // Makes an outline whose phrases have these numbers of dashes, and are named p0, p1 and so on.
 pub fn outline_of(dashes: [Size]) -> Outline {

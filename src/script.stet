@@ -1,11 +1,12 @@
 // Reads a script into slides, keeping what's shown apart from what's said.
 import unicode
+import ./markup { Instruction }
 import ./mistake { Mistake }
 import ./outline { Outline }
 import ./punctuation
 import ./sketch { Arrangement, Sketch }
 import ./slide_size { SlideSize }
-import ./tokens { Instruction, Token }
+import ./tokens { Token }
 import ./verb { Verb }
 import ./wrapping { ink }
 
