@@ -14,9 +14,20 @@ pub type Instruction =
   | change(verb: Verb, words: Text)
   | under(words: Text)
 
+// What can stand before the colon of an instruction.
+type Keyword = size | put | under | change(Verb)
+
+// Reading a mark and checking it for slips both go by this, so no instruction can miss that check.
+table keyword_named(name: Str) -> Keyword? {
+  "size"  => Keyword.size
+  "put"   => Keyword.put
+  "under" => Keyword.under
+  else    => Verb.from_name(name).map(verb => Keyword.change(verb))
+}
+
 // `raw` is all that's between the mark's brackets.
 pub fn read_mark(line: Int, raw: Str) -> Meaning {
-  if after_verb(raw, "size") is some(size) {
+  if split_keyword(raw) is some((:size, size)) {
     return :size(read_size(size) else fail Mistake { line, problem: :bad_size })
   }
 
@@ -26,15 +37,17 @@ pub fn read_mark(line: Int, raw: Str) -> Meaning {
 }
 
 fn read_instruction(line: Int, body: Str) -> Instruction {
-  for verb in Verb.all {
-    if after_verb(body, verb.name) is some(words) { return :change(verb, read_name(line, words)) }
+  (keyword, words) = split_keyword(body) else {
+    (dashes, text) = read_phrase(line, body)
+    return :phrase(dashes, text)
   }
 
-  if after_verb(body, "under") is some(words) { return :under(read_name(line, words)) }
-  if after_verb(body, "put") is some(words) { return read_put(line, words) }
-
-  (dashes, text) = read_phrase(line, body)
-  :phrase(dashes, text)
+  match keyword {
+    :change(verb) => :change(verb, read_name(line, words))
+    :under => :under(read_name(line, words))
+    :put => read_put(line, words)
+    :size => fail Mistake { line, problem: :mistyped_instruction }  // A size can't be joined.
+  }
 }
 
 fn read_put(line: Int, words: Str) -> Instruction {
@@ -47,10 +60,10 @@ fn read_put(line: Int, words: Str) -> Instruction {
   :put(dashes, text)
 }
 
-// Returns what follows the colon, if the text begins with exactly this verb and a colon.
-fn after_verb(text: Str, verb: Str) -> Str? {
+// If the text begins with exactly a keyword and a colon, returns that keyword and what follows.
+fn split_keyword(text: Str) -> (Keyword, Str)? {
   (name, some(rest)) = from_first_visible(text).cut(':') else return none
-  if without_invisibles(name) == verb { rest } else { none }
+  (try keyword_named(without_invisibles(name)), rest)
 }
 
 fn read_name(line: Int, words: Str) -> Text {
@@ -65,7 +78,7 @@ fn read_phrase(line: Int, body: Str) -> (Size, Text) {
     // These could be slips or plain words, so neither is guessed.
     if resembles_instruction(body) { fail Mistake { line, problem: :mistyped_instruction } }
     if resembles_signs(body) { fail Mistake { line, problem: :mistyped_signs } }
-  } else if after_verb(text, "put") is not none {
+  } else if split_keyword(text) is some((:put, _)) {
     fail Mistake { line, problem: :put_after_dashes }
   }
 
@@ -76,8 +89,7 @@ fn read_phrase(line: Int, body: Str) -> (Size, Text) {
 fn resembles_instruction(text: Str) -> Bool {
   (before, from_colon) = unicode.split_prefix_where(text, c => c is not ':' | '：')
   if from_colon.is_empty() { return false }
-  name = unicode.trim(without_invisibles(before)).lower_ascii()
-  name is "size" | "put" | "under" or Verb.from_name(name) is not none
+  keyword_named(unicode.trim(without_invisibles(before)).lower_ascii()) is not none
 }
 
 // Whether the text begins as `-water`, `+- water` and `– white` do, and not as `-5` or a lone dash.
