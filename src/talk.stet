@@ -1,7 +1,8 @@
 // Plays a script through, to find each screen and what's said while it's up.
 import ./layout { Layout, Page, Role, Row, ink_for, is_made_of }
 import ./outline { Outline }
-import ./script { Mark, Script, Slide }
+import ./script { Script }
+import ./slide { Mark, Slide, changes_what_is_added, is_added, is_one_step }
 import ./slide_size { SlideSize }
 import ./stage { Stage }
 
@@ -183,7 +184,7 @@ fn note_for(mark: Mark, outline: Outline) -> Note? {
 fn steps_of(slide: Slide, placed: Layout) -> List<Step> {
   proved require every page in placed.pages { page.has_parents(slide.outline) }
   proved require placed.has_homes(slide.outline) and slide.reveals_every_phrase()
-  proved require slide.adds_parents_first() and script.changes_what_is_added(slide.marks)
+  proved require slide.adds_parents_first() and changes_what_is_added(slide.marks)
   proved require slide.keeps_onlys()
   claim every step in result {
     step.screen.shows_parents(slide.outline) and step.screen.is_drawn_from(placed.pages)
@@ -196,7 +197,7 @@ fn steps_of(slide: Slide, placed: Layout) -> List<Step> {
   // No phrase is on the screen before the step that has the mark which adds it.
   claim every step in result {
     every phrase in 0..slide.outline.phrases.size {
-      if step.screen.shows(phrase) { script.is_added(phrase, slide.marks, step.end) }
+      if step.screen.shows(phrase) { is_added(phrase, slide.marks, step.end) }
     }
   }
 
@@ -220,12 +221,12 @@ fn steps_of(slide: Slide, placed: Layout) -> List<Step> {
   claim every at, step in result {
     step.first <= step.end <= slide.marks.size
       and if at == 0 {
-        step.first == 0 and script.is_one_step(slide.marks, -1, step.end - 1)
+        step.first == 0 and is_one_step(slide.marks, -1, step.end - 1)
       } else {
         step.first == result[at - 1].end
           and step.first < step.end
           and step.offset == slide.marks[step.first].offset
-          and script.is_one_step(slide.marks, step.first, step.end - 1)
+          and is_one_step(slide.marks, step.first, step.end - 1)
       }
   }
 
@@ -238,24 +239,24 @@ fn steps_of(slide: Slide, placed: Layout) -> List<Step> {
       if slide.reveals(earlier, phrase) {
         (any step in steps { step.screen.shows(phrase) })
           or (has_revealed
-            and script.is_one_step(slide.marks, earlier, at - 1)
+            and is_one_step(slide.marks, earlier, at - 1)
             and is_on_view(phrase, placed.pages, page, stage))
       }
     }
 
     invariant stage.outline == slide.outline and every phrase, look in stage.looks {
-      (look is not :unmarked) == script.is_added(phrase, slide.marks, at)
+      (look is not :unmarked) == is_added(phrase, slide.marks, at)
     }
 
     // The step that's still open has the marks from `first` on.
     invariant first <= at
       and first == (steps.last()?.end else 0)
       and if steps.is_empty() {
-        script.is_one_step(slide.marks, -1, at - 1)
+        is_one_step(slide.marks, -1, at - 1)
       } else {
         first < at
           and offset == slide.marks[first].offset
-          and script.is_one_step(slide.marks, first, at - 1)
+          and is_one_step(slide.marks, first, at - 1)
       }
 
     // What an `only:` of that step has left on the stage, and what earlier ones left on their

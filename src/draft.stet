@@ -1,0 +1,163 @@
+// Gathers a slide's marks and prose in the order of the script.
+part proofs/draft
+
+import unicode
+import ./markup { Instruction }
+import ./mistake { Mistake }
+import ./outline { Outline }
+import ./punctuation
+import ./sketch { Arrangement, Entry, Sketch }
+import ./slide {
+  Action, Mark, Marked, Slide, added_by, changes_what_is_added, is_added, is_one_step,
+}
+import ./wrapping { ink }
+
+// A slide that's still being read. Its phrases have no positions yet, so its marks have their
+// numbers in the sketch. `step_start` is the number of phrases that it had before its latest step,
+// and `singled_out` has those that an `only:` of that step names.
+// `last_offset` is where its latest mark stands, even an `under:`, which isn't kept in `marks`.
+pub type Draft {
+  line: Int,
+  heading: Text,
+  pub readonly sketch: Sketch = Sketch(),
+  marks: List<Mark> = [],
+  pub speech: Text = "",
+  step_start: Size = 0,
+  singled_out: List<Size> = [],
+  last_offset: Size? = none,
+}
+  claim @step_start <= @sketch.entries.size
+  claim every mark in @marks { mark.phrase < @sketch.entries.size }
+  // The marks add the phrases one by one, and none acts on a phrase that's still to come.
+  claim added_by(@marks) == range_list(0, @sketch.entries.size)
+  claim every at, mark in @marks {
+    every phrase in 0..mark.phrase { is_added(phrase, @marks, at) }
+  }
+  claim changes_what_is_added(@marks)
+  // Each phrase is revealed, and one from before `step_start` is safe from the marks still to come.
+  claim every phrase in 0..@sketch.entries.size {
+    any at in 0..@marks.size {
+      reveals(@marks, @sketch.entries, at, phrase)
+        and (phrase >= @step_start or not is_one_step(@marks, at, @marks.size - 1))
+    }
+  }
+  // No `only:` has been undone, and each that a joined mark could still undo is in `singled_out`.
+  claim keeps_onlys(@marks, @sketch.entries)
+  claim every at, mark in @marks {
+    if mark.action is :change(:only) and is_one_step(@marks, at, @marks.size - 1) {
+      @singled_out.has(mark.phrase)
+    }
+  }
+
+pub spec fn Draft.marked(self) -> [Marked] {
+  phrases = @sketch.entries.map(entry => Marked.phrase(entry.dashes, entry.text))
+  if @heading == "" { phrases } else { [Marked.heading(@heading)] + phrases }
+}
+
+pub spec fn phrases_in(instruction: Instruction) -> [Marked] {
+  match instruction {
+    :phrase(dashes, text) | :put(dashes, text) => [:phrase(dashes, text)]
+    :change(_, _) | :under(_) => []
+  }
+}
+
+pub fn Draft.new(line: Int, heading: Str) -> Draft { Draft { line, heading } }
+
+pub fn Draft.add_mark(
+  edit self,
+  line: Int,
+  is_joined: Bool,
+  instruction: Instruction,
+  is_before_word: Bool,
+) {
+  claim if succeeds { @marked() == (old self).marked() + phrases_in(instruction) }
+  claim if succeeds {
+    ink(@speech) == ink(old @speech) + if instruction is :phrase(_, text) { ink(text) } else { [] }
+  }
+
+  step_start = if is_joined { @step_start } else { @sketch.entries.size }
+  offset = @next_mark_offset(is_before_word)
+  @last_offset = offset
+  (action, phrase) = match instruction {
+    :phrase(dashes, text) => (Action.say, @sketch.add(line, dashes, text))
+    :put(dashes, text) => (Action.put, @sketch.add(line, dashes, text))
+    :change(verb, words) => (Action.change(verb), @sketch.find(line, words))
+    :under(words) => {
+      @sketch.return_to(line, words)
+      return  // It's no step, and doesn't end the one before it.
+    }
+  }
+
+  undoes_only = is_joined
+    and action is :change(verb)
+    and @singled_out.any(kept => @sketch.dims_or_hides(verb, phrase, kept))
+  if undoes_only { fail Mistake { line, problem: :undone_only } }
+
+  hides_new_phrase = match action {
+    :change(:hide) => @sketch.has_family_from(phrase, step_start)
+    :change(:only) => @sketch.has_others_from(phrase, step_start)
+    :change(:dim | :show) | :say | :put => false
+  }
+
+  if hides_new_phrase { fail Mistake { line, problem: :never_seen } }
+
+  @marks.push(Mark { line, offset, is_joined, action, phrase })
+  if instruction is :phrase(_, text) { @speech.add(text) }
+  @step_start = step_start
+  if not is_joined { @singled_out.clear() }
+  if action is :change(:only) { @singled_out.push_unique(phrase) }
+}
+
+// A mark goes before any quote or bracket that opens in front of it, so that its cue doesn't
+// strand one at the end of a line.
+fn Draft.next_mark_offset(self, is_before_word: Bool) -> Size {
+  opening = punctuation.opening_at_end(@speech, is_before_word)
+  max(@speech.size - opening.size, @last_offset else 0)
+}
+
+// Punctuation that follows a mark with no words, as in `done [[dim: it]].`, goes back to the word
+// that it ends.
+pub fn Draft.add_prose(edit self, text: Str, is_before_word: Bool) {
+  claim @marked() == (old self).marked() and ink(@speech) == ink(old @speech) + ink(text)
+
+  closing = punctuation.closing_at_start(text, is_before_word)
+  follows_mark = @last_offset == @speech.size
+  if follows_mark and not closing.is_empty() and last_word_end(@speech) is some(word_end) {
+    @speech.truncate(word_end)
+    @speech.add(closing)
+    @last_offset = @speech.size
+    for edit mark in reverse @marks {
+      if mark.offset < word_end { break }
+      mark.offset = @speech.size
+    }
+
+    @speech.add(text[closing.size..])
+  } else {
+    @speech.add(text)
+  }
+}
+
+// Returns none at the start of a paragraph.
+fn last_word_end(speech: Str) -> Size? {
+  claim if result is some(end) {
+    end <= speech.size and ink(speech.bytes[..end]) == ink(speech)
+  }
+
+  (words, _) = unicode.split_suffix_where(speech, c => c is ' ' | '\t')
+  if words.is_empty() or words.ends_with("\n") { none } else { words.size }
+}
+
+// Gives each phrase its position on the slide, now that no more can come.
+pub fn Draft.finish(self) -> Slide {
+  claim result.marked() == @marked() and result.reveals_every_phrase()
+  claim result.speech == @speech and changes_what_is_added(result.marks) and result.keeps_onlys()
+  claim result.adds_parents_first() and added_by(result.marks).size == result.outline.phrases.size
+
+  Arrangement { outline, positions } = @sketch.arrange()
+  marks = @marks.map(mark => Mark { ..mark, phrase: positions[mark.phrase] })
+  slide = Slide { line: @line, heading: @heading, outline, marks, speech: @speech }
+  proof keeps_marked(self, slide, positions)
+  proof keeps_reveals(self, slide, positions)
+  proof keeps_parents_first(self, slide, positions)
+  slide
+}
