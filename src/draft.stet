@@ -7,45 +7,47 @@ import ./mistake { Mistake }
 import ./outline { Outline }
 import ./punctuation
 import ./sketch { Arrangement, Entry, Sketch }
-import ./slide {
-  Action, Mark, Marked, Slide, added_by, changes_what_is_added, is_added, is_one_step,
-}
+import ./slide { Action, Mark, Marked, Slide, added_by, changes_what_is_added, is_added }
 import ./wrapping { ink }
 
-// A slide that's still being read. Its phrases have no positions yet, so its marks have their
-// numbers in the sketch. `step_start` is the number of phrases that it had before its latest step,
-// and `singled_out` has those that an `only:` of that step names.
+// A mark whose phrase has no position yet, so it has the number of an entry in the sketch.
+data DraftMark { line: Int, offset: Size, is_joined: Bool, action: Action, entry: Size }
+
+// A slide that's still being read. `step_start` is the number of phrases that it had before its
+// latest step, and `singled_out` has those that an `only:` of that step names.
 // `last_offset` is where its latest mark stands, even an `under:`, which isn't kept in `marks`.
 pub type Draft {
   line: Int,
   heading: Text,
   pub readonly sketch: Sketch = Sketch(),
-  marks: List<Mark> = [],
+  marks: List<DraftMark> = [],
   pub speech: Text = "",
   step_start: Size = 0,
   singled_out: List<Size> = [],
   last_offset: Size? = none,
 }
   claim @step_start <= @sketch.entries.size
-  claim every mark in @marks { mark.phrase < @sketch.entries.size }
-  // The marks add the phrases one by one, and none acts on a phrase that's still to come.
-  claim added_by(@marks) == range_list(0, @sketch.entries.size)
+  claim every mark in @marks { mark.entry < @sketch.entries.size }
+  // The marks add the entries one by one, and none acts on an entry that's still to come.
+  claim entries_added_by(@marks) == range_list(0, @sketch.entries.size)
   claim every at, mark in @marks {
-    every phrase in 0..mark.phrase { is_added(phrase, @marks, at) }
+    every entry in 0..mark.entry { has_added(entry, @marks, at) }
   }
-  claim changes_what_is_added(@marks)
-  // Each phrase is revealed, and one from before `step_start` is safe from the marks still to come.
-  claim every phrase in 0..@sketch.entries.size {
+  claim every at, mark in @marks {
+    if mark.action is :change(_) { has_added(mark.entry, @marks, at) }
+  }
+  // Each entry is revealed, and one from before `step_start` is safe from the marks still to come.
+  claim every entry in 0..@sketch.entries.size {
     any at in 0..@marks.size {
-      reveals(@marks, @sketch.entries, at, phrase)
-        and (phrase >= @step_start or not is_one_step(@marks, at, @marks.size - 1))
+      reveals(@marks, @sketch.entries, at, entry)
+        and (entry >= @step_start or not are_joined(@marks, at, @marks.size - 1))
     }
   }
   // No `only:` has been undone, and each that a joined mark could still undo is in `singled_out`.
   claim keeps_onlys(@marks, @sketch.entries)
   claim every at, mark in @marks {
-    if mark.action is :change(:only) and is_one_step(@marks, at, @marks.size - 1) {
-      @singled_out.has(mark.phrase)
+    if mark.action is :change(:only) and are_joined(@marks, at, @marks.size - 1) {
+      @singled_out.has(mark.entry)
     }
   }
 
@@ -78,7 +80,7 @@ pub fn Draft.add_mark(
   step_start = if is_joined { @step_start } else { @sketch.entries.size }
   offset = @next_mark_offset(is_before_word)
   @last_offset = offset
-  (action, phrase) = match instruction {
+  (action, entry) = match instruction {
     :phrase(dashes, text) => (Action.say, @sketch.add(line, dashes, text))
     :put(dashes, text) => (Action.put, @sketch.add(line, dashes, text))
     :change(verb, words) => (Action.change(verb), @sketch.find(line, words))
@@ -90,22 +92,22 @@ pub fn Draft.add_mark(
 
   undoes_only = is_joined
     and action is :change(verb)
-    and @singled_out.any(kept => @sketch.dims_or_hides(verb, phrase, kept))
+    and @singled_out.any(kept => @sketch.dims_or_hides(verb, entry, kept))
   if undoes_only { fail Mistake { line, problem: :undone_only } }
 
   hides_new_phrase = match action {
-    :change(:hide) => @sketch.has_family_from(phrase, step_start)
-    :change(:only) => @sketch.has_others_from(phrase, step_start)
+    :change(:hide) => @sketch.has_family_from(entry, step_start)
+    :change(:only) => @sketch.has_others_from(entry, step_start)
     :change(:dim | :show) | :say | :put => false
   }
 
   if hides_new_phrase { fail Mistake { line, problem: :never_seen } }
 
-  @marks.push(Mark { line, offset, is_joined, action, phrase })
+  @marks.push(DraftMark { line, offset, is_joined, action, entry })
   if instruction is :phrase(_, text) { @speech.add(text) }
   @step_start = step_start
   if not is_joined { @singled_out.clear() }
-  if action is :change(:only) { @singled_out.push_unique(phrase) }
+  if action is :change(:only) { @singled_out.push_unique(entry) }
 }
 
 // A mark goes before any quote or bracket that opens in front of it, so that its cue doesn't
@@ -154,7 +156,14 @@ pub fn Draft.finish(self) -> Slide {
   claim result.adds_parents_first() and added_by(result.marks).size == result.outline.phrases.size
 
   Arrangement { outline, positions } = @sketch.arrange()
-  marks = @marks.map(mark => Mark { ..mark, phrase: positions[mark.phrase] })
+  marks = @marks.map(mark => Mark {
+    line: mark.line,
+    offset: mark.offset,
+    is_joined: mark.is_joined,
+    action: mark.action,
+    phrase: positions[mark.entry],
+  })
+
   slide = Slide { line: @line, heading: @heading, outline, marks, speech: @speech }
   proof keeps_marked(self, slide, positions)
   proof keeps_reveals(self, slide, positions)
