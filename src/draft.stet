@@ -3,7 +3,7 @@ part proofs/draft
 
 import unicode
 import ./markup { Instruction }
-import ./mistake { Mistake }
+import ./open_step { OpenStep }
 import ./outline { Outline }
 import ./punctuation
 import ./sketch { Arrangement, Entry, Sketch }
@@ -13,8 +13,7 @@ import ./wrapping { ink }
 // A mark whose phrase has no position yet, so it has the number of an entry in the sketch.
 data DraftMark { line: Int, offset: Size, is_joined: Bool, action: Action, entry: Size }
 
-// A slide that's still being read. `step_start` is the number of phrases that it had before its
-// latest step, and `singled_out` has those that an `only:` of that step names.
+// A slide that's still being read.
 // `last_offset` is where its latest mark stands, even an `under:`, which isn't kept in `marks`.
 pub type Draft {
   line: Int,
@@ -22,11 +21,10 @@ pub type Draft {
   pub readonly sketch: Sketch = Sketch(),
   marks: List<DraftMark> = [],
   pub speech: Text = "",
-  step_start: Size = 0,
-  singled_out: List<Size> = [],
+  step: OpenStep = OpenStep(0),
   last_offset: Size? = none,
 }
-  claim @step_start <= @sketch.entries.size
+  claim @step.first_new <= @sketch.entries.size
   claim every mark in @marks { mark.entry < @sketch.entries.size }
   // The marks add the entries one by one, and none acts on an entry that's still to come.
   claim entries_added_by(@marks) == range_list(0, @sketch.entries.size)
@@ -36,18 +34,18 @@ pub type Draft {
   claim every at, mark in @marks {
     if mark.action is :change(_) { has_added(mark.entry, @marks, at) }
   }
-  // Each entry is revealed, and one from before `step_start` is safe from the marks still to come.
+  // Each entry is revealed, and one from before the open step is safe from the marks still to come.
   claim every entry in 0..@sketch.entries.size {
     any at in 0..@marks.size {
       reveals(@marks, @sketch.entries, at, entry)
-        and (entry >= @step_start or not are_joined(@marks, at, @marks.size - 1))
+        and (entry >= @step.first_new or not are_joined(@marks, at, @marks.size - 1))
     }
   }
   // No `only:` has been undone, and each that a joined mark could still undo is in `singled_out`.
   claim keeps_onlys(@marks, @sketch.entries)
   claim every at, mark in @marks {
     if mark.action is :change(:only) and are_joined(@marks, at, @marks.size - 1) {
-      @singled_out.has(mark.entry)
+      @step.singled_out.has(mark.entry)
     }
   }
 
@@ -77,7 +75,7 @@ pub fn Draft.add_mark(
     ink(@speech) == ink(old @speech) + if instruction is :phrase(_, text) { ink(text) } else { [] }
   }
 
-  step_start = if is_joined { @step_start } else { @sketch.entries.size }
+  entries_before = @sketch.entries.size
   offset = @next_mark_offset(is_before_word)
   @last_offset = offset
   (action, entry) = match instruction {
@@ -90,24 +88,10 @@ pub fn Draft.add_mark(
     }
   }
 
-  undoes_only = is_joined
-    and action is :change(verb)
-    and @singled_out.any(kept => @sketch.dims_or_hides(verb, entry, kept))
-  if undoes_only { fail Mistake { line, problem: :undone_only } }
-
-  hides_new_phrase = match action {
-    :change(:hide) => @sketch.has_family_from(entry, step_start)
-    :change(:only) => @sketch.has_others_from(entry, step_start)
-    :change(:dim | :show) | :say | :put => false
-  }
-
-  if hides_new_phrase { fail Mistake { line, problem: :never_seen } }
-
+  if not is_joined { @step = OpenStep(entries_before) }
+  if action is :change(verb) { @step.admit(@sketch, line, verb, entry) }
   @marks.push(DraftMark { line, offset, is_joined, action, entry })
   if instruction is :phrase(_, text) { @speech.add(text) }
-  @step_start = step_start
-  if not is_joined { @singled_out.clear() }
-  if action is :change(:only) { @singled_out.push_unique(entry) }
 }
 
 // A mark goes before any quote or bracket that opens in front of it, so that its cue doesn't

@@ -2,7 +2,7 @@
 import ./mistake { Mistake }
 import ./naming { Name }
 import ./outline { Outline }
-import ./verb { Verb }
+import ./verb { Loss, Verb }
 
 // `path` has the numbers of the entry's ancestors, from the top level down, and then its own.
 pub data Entry { line: Int, dashes: Size, text: Text, name: Name, path: List<Size> }
@@ -77,32 +77,11 @@ pub fn Sketch.refuse_pending_return(self) {
   }
 }
 
-// Whether any entry from number `start` on is `head` itself, or is nested somewhere under it.
-pub fn Sketch.has_family_from(self, head: Size, start: Size) -> Bool {
-  @entries[start..].any(entry => entry.path.has(head))
-}
-
-// Whether any entry from number `start` on is neither in `head`'s family nor one of its ancestors.
-pub fn Sketch.has_others_from(self, head: Size, start: Size) -> Bool {
-  claim result == any number in start..@entries.size {
-    not @entries[number].path.has(head) and not @entries[head].path.has(number)
-  }
-
-  for number in start..@entries.size {
-    if not @entries[number].path.has(head) and not @entries[head].path.has(number) { return true }
-  }
-
-  false
-}
-
-// Whether the verb, when it names `head`, dims or hides the entry with this number.
-pub fn Sketch.dims_or_hides(self, verb: Verb, head: Size, number: Size) -> Bool {
-  is_in_family = @entries[number].path.has(head)
-  match verb {
-    :dim | :hide => is_in_family
-    :only => not is_in_family and not @entries[head].path.has(number)
-    :show => false
-  }
+// What the entry with this number loses, when the verb names the entry `named`.
+pub fn Sketch.loss_for(self, number: Size, verb: Verb, named: Size) -> Loss {
+  if @entries[number].path.has(named) { return verb.for_family }
+  if verb.for_others is :nothing or @entries[named].path.has(number) { return :nothing }
+  verb.for_others
 }
 
 // Finds the latest phrase that's exactly `words`, or else the latest that differs only in case if
