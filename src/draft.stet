@@ -1,28 +1,27 @@
 // Gathers a slide's marks and prose in the order of the script.
 part proofs/draft
 
-import unicode
 import ./markup { Instruction }
 import ./open_step { OpenStep }
 import ./outline { Outline }
-import ./punctuation
 import ./sketch { Arrangement, Entry, Sketch }
 import ./slide { Action, Mark, Marked, Slide, added_by, changes_what_is_added, is_added }
+import ./speech { Speech }
+import ./tokens { Token }
 import ./wrapping { ink }
 
-// A mark whose phrase has no position yet, so it has the number of an entry in the sketch.
-data DraftMark { line: Int, offset: Size, is_joined: Bool, action: Action, entry: Size }
+// Later text can move a mark, and change its phrase's position. So until its slide ends, a mark has
+// the number of a `place` among the speech's offsets, and of an `entry` in the sketch.
+data DraftMark { line: Int, place: Size, is_joined: Bool, action: Action, entry: Size }
 
 // A slide that's still being read.
-// `last_offset` is where its latest mark stands, even an `under:`, which isn't kept in `marks`.
 pub type Draft {
   line: Int,
   heading: Text,
   pub readonly sketch: Sketch = Sketch(),
   marks: List<DraftMark> = [],
-  pub speech: Text = "",
+  pub speech: Speech = Speech(),
   step: OpenStep = OpenStep(0),
-  last_offset: Size? = none,
 }
   claim @step.first_new <= @sketch.entries.size
   claim every mark in @marks { mark.entry < @sketch.entries.size }
@@ -68,16 +67,16 @@ pub fn Draft.add_mark(
   line: Int,
   is_joined: Bool,
   instruction: Instruction,
-  is_before_word: Bool,
+  ahead: [Token],
 ) {
   claim if succeeds { @marked() == (old self).marked() + phrases_in(instruction) }
   claim if succeeds {
-    ink(@speech) == ink(old @speech) + if instruction is :phrase(_, text) { ink(text) } else { [] }
+    ink(@speech.text)
+      == ink(old @speech.text) + if instruction is :phrase(_, text) { ink(text) } else { [] }
   }
 
   entries_before = @sketch.entries.size
-  offset = @next_mark_offset(is_before_word)
-  @last_offset = offset
+  place = @speech.add_mark(instruction, ahead)
   (action, entry) = match instruction {
     :phrase(dashes, text) => (Action.say, @sketch.add(line, dashes, text))
     :put(dashes, text) => (Action.put, @sketch.add(line, dashes, text))
@@ -90,65 +89,27 @@ pub fn Draft.add_mark(
 
   if not is_joined { @step = OpenStep(entries_before) }
   if action is :change(verb) { @step.admit(@sketch, line, verb, entry) }
-  @marks.push(DraftMark { line, offset, is_joined, action, entry })
-  if instruction is :phrase(_, text) { @speech.add(text) }
-}
-
-// A mark goes before any quote or bracket that opens in front of it, so that its cue doesn't
-// strand one at the end of a line.
-fn Draft.next_mark_offset(self, is_before_word: Bool) -> Size {
-  opening = punctuation.opening_at_end(@speech, is_before_word)
-  max(@speech.size - opening.size, @last_offset else 0)
-}
-
-// Punctuation that follows a mark with no words, as in `done [[dim: it]].`, goes back to the word
-// that it ends.
-pub fn Draft.add_prose(edit self, text: Str, is_before_word: Bool) {
-  claim @marked() == (old self).marked() and ink(@speech) == ink(old @speech) + ink(text)
-
-  closing = punctuation.closing_at_start(text, is_before_word)
-  follows_mark = @last_offset == @speech.size
-  if follows_mark and not closing.is_empty() and last_word_end(@speech) is some(word_end) {
-    @speech.truncate(word_end)
-    @speech.add(closing)
-    @last_offset = @speech.size
-    for edit mark in reverse @marks {
-      if mark.offset < word_end { break }
-      mark.offset = @speech.size
-    }
-
-    @speech.add(text[closing.size..])
-  } else {
-    @speech.add(text)
-  }
-}
-
-// Returns none at the start of a paragraph.
-fn last_word_end(speech: Str) -> Size? {
-  claim if result is some(end) {
-    end <= speech.size and ink(speech.bytes[..end]) == ink(speech)
-  }
-
-  (words, _) = unicode.split_suffix_where(speech, c => c is ' ' | '\t')
-  if words.is_empty() or words.ends_with("\n") { none } else { words.size }
+  @marks.push(DraftMark { line, place, is_joined, action, entry })
 }
 
 // Gives each phrase its position on the slide, now that no more can come.
 pub fn Draft.finish(self) -> Slide {
   claim result.marked() == @marked() and result.reveals_every_phrase()
-  claim result.speech == @speech and changes_what_is_added(result.marks) and result.keeps_onlys()
+  claim result.speech == @speech.text
+    and changes_what_is_added(result.marks)
+    and result.keeps_onlys()
   claim result.adds_parents_first() and added_by(result.marks).size == result.outline.phrases.size
 
   Arrangement { outline, positions } = @sketch.arrange()
   marks = @marks.map(mark => Mark {
     line: mark.line,
-    offset: mark.offset,
+    offset: @speech.offsets[mark.place],
     is_joined: mark.is_joined,
     action: mark.action,
     phrase: positions[mark.entry],
   })
 
-  slide = Slide { line: @line, heading: @heading, outline, marks, speech: @speech }
+  slide = Slide { line: @line, heading: @heading, outline, marks, speech: @speech.text }
   proof keeps_marked(self, slide, positions)
   proof keeps_reveals(self, slide, positions)
   proof keeps_parents_first(self, slide, positions)

@@ -1,7 +1,6 @@
 // Reads a script into slides, keeping what's shown apart from what's said.
 import ./draft { Draft, phrases_in }
 import ./mistake { Mistake }
-import ./punctuation
 import ./slide { Marked, Slide, added_by, changes_what_is_added }
 import ./slide_size { SlideSize }
 import ./tokens { Token }
@@ -65,7 +64,7 @@ fn assemble(all_tokens: [Token]) -> Script {
     invariant 0 <= start <= at
       and drafts.is_empty() == (start == at)
       and every each in 0..start { is_blank(all_tokens[each]) }
-    invariant drafts.flat_map(draft => ink(draft.speech))
+    invariant drafts.flat_map(draft => ink(draft.speech.text))
       == all_tokens[start..at].flat_map(each => said_by(each))
 
     match token.content {
@@ -77,10 +76,10 @@ fn assemble(all_tokens: [Token]) -> Script {
         if drafts.last() is some(ended) { ended.sketch.refuse_pending_return() }
         drafts.push(Draft(token.line, heading))
       }
-      :mark(is_joined, instruction) => latest(edit drafts)
-        .add_mark(token.line, is_joined, instruction, starts_word(all_tokens[at..]))
-      :prose(text) => latest(edit drafts).add_prose(text, starts_word(all_tokens[at + 1..]))
-      :paragraph_end => latest(edit drafts).speech.add("\n")
+      :mark(is_joined, instruction) =>
+        latest(edit drafts).add_mark(token.line, is_joined, instruction, all_tokens[at + 1..])
+      :prose(text) => latest(edit drafts).speech.add_prose(text, all_tokens[at + 1..])
+      :paragraph_end => latest(edit drafts).speech.end_paragraph()
     }
 
     spec start = if drafts.is_empty() { at + 1 } else { start }
@@ -90,7 +89,7 @@ fn assemble(all_tokens: [Token]) -> Script {
   last.sketch.refuse_pending_return()
   slides = drafts.map(draft => draft.finish())
   proof flat_map_same(slides, slide => slide.marked(), drafts, draft => draft.marked())
-  proof flat_map_same(slides, slide => ink(slide.speech), drafts, draft => ink(draft.speech))
+  proof flat_map_same(slides, slide => ink(slide.speech), drafts, draft => ink(draft.speech.text))
   Script { size: size else SlideSize {}, slides }
 }
 
@@ -98,18 +97,4 @@ fn assemble(all_tokens: [Token]) -> Script {
 fn latest(edit drafts: List<Draft>) -> edit Draft {
   if drafts.is_empty() { drafts.push(Draft(1, "")) }
   drafts[drafts.size - 1]
-}
-
-// Whether the first thing that these tokens say is a word, and not a space or the end of one.
-fn starts_word(ahead: [Token]) -> Bool {
-  for token in ahead {
-    match token.content {
-      :mark(_, :put(_, _) | :change(_, _) | :under(_)) => {}
-      :mark(_, :phrase(_, _)) => return true
-      :prose(text) => return punctuation.starts_word(text)
-      :size(_) | :heading(_) | :paragraph_end => return false
-    }
-  }
-
-  false
 }
