@@ -55,7 +55,7 @@ pub spec fn Draft.marked(self) -> [Marked] {
 
 pub spec fn phrases_in(instruction: Instruction) -> [Marked] {
   match instruction {
-    :phrase(dashes, text) | :put(dashes, text) => [:phrase(dashes, text)]
+    :phrase(dashes, text, _) | :put(dashes, text) => [:phrase(dashes, text)]
     :change(_, _) | :under(_) => []
   }
 }
@@ -72,13 +72,13 @@ pub fn Draft.add_mark(
   claim if succeeds { @marked() == (old self).marked() + phrases_in(instruction) }
   claim if succeeds {
     ink(@speech.text)
-      == ink(old @speech.text) + if instruction is :phrase(_, text) { ink(text) } else { [] }
+      == ink(old @speech.text) + if instruction is :phrase(_, text, _) { ink(text) } else { [] }
   }
 
   entries_before = @sketch.entries.size
   place = @speech.add_mark(instruction, ahead)
   (action, entry) = match instruction {
-    :phrase(dashes, text) => (Action.say, @sketch.add(line, dashes, text))
+    :phrase(dashes, text, _) => (Action.say, @sketch.add(line, dashes, text))
     :put(dashes, text) => (Action.put, @sketch.add(line, dashes, text))
     :change(verb, words) => (Action.change(verb), @sketch.find(line, words))
     :under(words) => {

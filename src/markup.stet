@@ -8,9 +8,11 @@ import ./verb { Verb }
 
 pub type Meaning = size(SlideSize) | instruction(is_joined: Bool, Instruction)
 
+// A list item has a dash for each level, and a line has none. A padded phrase has a space before
+// its closing brackets, which isn't in its `text`.
 pub type Instruction =
-  | phrase(dashes: Size, text: Text)  // A list item has a dash for each level, and a line has none.
-  | put(dashes: Size, text: Text)     // a phrase that's shown without being said
+  | phrase(dashes: Size, text: Text, is_padded: Bool)
+  | put(dashes: Size, text: Text)  // a phrase that's shown without being said
   | change(verb: Verb, words: Text)
   | under(words: Text)
 
@@ -39,7 +41,7 @@ pub fn read_mark(line: Int, raw: Str) -> Meaning {
 fn read_instruction(line: Int, body: Str) -> Instruction {
   (keyword, words) = split_keyword(body) else {
     (dashes, text) = read_phrase(line, body)
-    return :phrase(dashes, text)
+    return :phrase(dashes, text, ends_with_space(body))
   }
 
   match keyword {
@@ -48,6 +50,10 @@ fn read_instruction(line: Int, body: Str) -> Instruction {
     :put => read_put(line, words)
     :size => fail Mistake { line, problem: :mistyped_instruction }  // A size can't be joined.
   }
+}
+
+fn ends_with_space(text: Str) -> Bool {
+  not unicode.split_suffix_where(text, c => c.is_space()).1.is_empty()
 }
 
 fn read_put(line: Int, words: Str) -> Instruction {

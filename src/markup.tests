@@ -3,9 +3,9 @@ import ./mistake { Problem }
 import ./tokens { split }
 
 test "each kind of mark" {
-  expect first("[[a line]]") == :mark(false, :phrase(0, "a line"))
-  expect first("[[ --  nested\n  point ]]") == :mark(false, :phrase(2, "nested point"))
-  expect first("[[+ - item]]") == :mark(true, :phrase(1, "item"))
+  expect first("[[a line]]") == :mark(false, :phrase(0, "a line", false))
+  expect first("[[ --  nested\n  point ]]") == :mark(false, :phrase(2, "nested point", true))
+  expect first("[[+ - item]]") == :mark(true, :phrase(1, "item", false))
   expect first("[[dim:item]]") == :mark(false, :change(:dim, "item"))
   expect first("[[+ hide: item]]") == :mark(true, :change(:hide, "item"))
   expect first("[[show: item]]") == :mark(false, :change(:show, "item"))
@@ -19,12 +19,12 @@ test "text that only looks like markup is kept" {
   expect first("#1 fan") == :prose("#1 fan ")
   expect first(`\# a [b] \[\[c\]\] C:\é \\`) == :prose(`# a [b] [[c]] C:\é \ `)
   expect first("#\u{fe0f}\u{20e3} key") == :prose("#\u{fe0f}\u{20e3} key ")
-  expect first("[[the\n  # of loaves]]") == :mark(false, :phrase(0, "the # of loaves"))
-  expect first("[[-5 or +5]]") == :mark(false, :phrase(0, "-5 or +5"))
-  expect first(`[[\++ i]]`) == :mark(false, :phrase(0, "++ i"))
-  expect first("[[a[0]]]") == :mark(false, :phrase(0, "a[0]"))
-  expect first(`[[dim\: lights]]`) == :mark(false, :phrase(0, "dim: lights"))
-  expect first("[[- dim: lights]]") == :mark(false, :phrase(1, "dim: lights"))
+  expect first("[[the\n  # of loaves]]") == :mark(false, :phrase(0, "the # of loaves", false))
+  expect first("[[-5 or +5]]") == :mark(false, :phrase(0, "-5 or +5", false))
+  expect first(`[[\++ i]]`) == :mark(false, :phrase(0, "++ i", false))
+  expect first("[[a[0]]]") == :mark(false, :phrase(0, "a[0]", false))
+  expect first(`[[dim\: lights]]`) == :mark(false, :phrase(0, "dim: lights", false))
+  expect first("[[- dim: lights]]") == :mark(false, :phrase(1, "dim: lights", false))
 }
 
 test "a backslash before a long dash or a wide colon is dropped, wherever it stands" {
@@ -33,7 +33,7 @@ test "a backslash before a long dash or a wide colon is dropped, wherever it sta
   expect contents("# {typed} a\n{typed}b[[{typed} c]][[dim: {typed} c]]") == [
     :heading("{shown} a"),
     :prose("{shown}b"),
-    :mark(false, :phrase(0, "{shown} c")),
+    :mark(false, :phrase(0, "{shown} c", false)),
     :mark(false, :change(:dim, "{shown} c")),
     :prose(" "),
     :paragraph_end,
@@ -103,14 +103,14 @@ test "what follows a list item's dashes and space is mistyped only if it's exact
     "put：a",
     "under: a",
   )
-  expect first("[[- {words}]]") == :mark(false, :phrase(1, words))
+  expect first("[[- {words}]]") == :mark(false, :phrase(1, words, false))
   expect first("[[put: - {words}]]") == :mark(false, :put(1, words))
-  expect first(`[[- put\: a]]`) == :mark(false, :phrase(1, "put: a"))
+  expect first(`[[- put\: a]]`) == :mark(false, :phrase(1, "put: a", false))
 }
 
 test "other slips are shown as typed" {
   words = each("dimm: flour", "dim flour", "Showtime: 8", "-5 degrees", "+1", "-$61,000", "--> a")
-  expect first("[[{words}]]") == :mark(false, :phrase(0, words))
+  expect first("[[{words}]]") == :mark(false, :phrase(0, words, false))
 }
 
 test "a heading isn't lost to a space that's stray or of another kind" {
@@ -121,16 +121,16 @@ test "a heading isn't lost to a space that's stray or of another kind" {
 
 test "a mark that sets the direction of a word stays with it" {
   expect first("# \u{200f}A") == :heading("\u{200f}A")
-  expect first("[[\u{200f}a]]") == :mark(false, :phrase(0, "\u{200f}a"))
+  expect first("[[\u{200f}a]]") == :mark(false, :phrase(0, "\u{200f}a", false))
 }
 
 test "a no-break space can follow a mark's sign" {
-  expect first("[[+\u{a0}-\u{a0}item]]") == :mark(true, :phrase(1, "item"))
+  expect first("[[+\u{a0}-\u{a0}item]]") == :mark(true, :phrase(1, "item", false))
 }
 
 test "an invisible character inside a verb or a run of signs doesn't turn it into words" {
   expect first("[[dim\u{200b}: a]]") == :mark(false, :change(:dim, "a"))
-  expect first("[[-\u{2060}- a]]") == :mark(false, :phrase(2, "a"))
+  expect first("[[-\u{2060}- a]]") == :mark(false, :phrase(2, "a", false))
   expect first("#\u{200e}# A") == :heading("A")
 }
 

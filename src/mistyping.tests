@@ -58,7 +58,7 @@ fn can_be_escaped(text: Str, is_kept: fn(Str) -> Bool) -> Bool {
 
 // Returns the words of a mark that's a plain line, which is joined or not as `join` says.
 fn line_in(join: Str, body: Str) -> Text? {
-  [_, :mark(is_joined, :phrase(0, text)), ..] = try read("x\n[[{join}{body}]]") else return none
+  [_, :mark(is_joined, :phrase(0, text, _)), ..] = try read("x\n[[{join}{body}]]") else return none
   if is_joined == not join.is_empty() { words_of(text) } else { none }
 }
 

@@ -23,7 +23,7 @@ spec fn marked_by(token: Token) -> [Marked] {
 // What the speaker says for a token, whatever its spacing.
 spec fn said_by(token: Token) -> [u8] {
   match token.content {
-    :prose(text) | :mark(_, :phrase(_, text)) => ink(text)
+    :prose(text) | :mark(_, :phrase(_, text, _)) => ink(text)
     else => []
   }
 }

@@ -17,6 +17,12 @@ test "a phrase that's put isn't spoken, but can be named" {
   expect marked_speech("Take [[put: - flour]] this [[dim: flour]].") == "Take | this.|"
 }
 
+test "the space after a phrase comes after the silent marks that touch it" {
+  expect marked_speech("[[a]][[dim: a]][[b]]") == "|a| |b"
+  expect marked_speech("[[a ]][[dim: a]]b") == "|a| b"
+  expect marked_speech("[[a(]][[dim: a]][[b]]") == "|a(| |b"
+}
+
 test "punctuation stays with its word" {
   expect marked_speech(`I said ("[[no]]").`) == `I said |("no").`
   expect marked_speech(`[[a]] is "done"[[dim: a]] now`) == `|a is "done"| now`

@@ -3,9 +3,8 @@ import scan
 import unicode
 import ./markup { Instruction }
 import ./mistake { Mistake }
-import ./punctuation
 import ./slide_size { SlideSize }
-import ./unseen { split_gap, without_invisibles }
+import ./unseen { split_gap }
 
 pub type Content =
   | size(SlideSize)
@@ -19,16 +18,7 @@ pub data Token { line: Int, content: Content }
 // A mark may run over several lines, so its text is collected until it closes.
 type OpenMark { line: Int, raw: Text = "" }
 
-// What was said last. A padded phrase has a space before its ]].
-type Said = prose | phrase | padded_phrase
-
-// `after_padding` has the position of each piece of prose that's said right after a padded phrase.
-type Lexer {
-  tokens: List<Token> = [],
-  open_mark: OpenMark? = none,
-  said: Said = :prose,
-  after_padding: List<Size> = [],
-}
+type Lexer { tokens: List<Token> = [], open_mark: OpenMark? = none }
 
 const special = ascii_set(`\[]`)
 
@@ -41,7 +31,6 @@ pub fn split(source: [u8]) -> List<Token> {
   }
 
   lexer.end_paragraph(line)
-  lexer.restore_spaces()
   lexer.tokens
 }
 
@@ -91,56 +80,23 @@ fn Lexer.add_prose_line(edit self, line: Int, text: Str) {
         @open_mark = none
       }
     } else {
-      if not raw.is_empty() { @add_prose(line, markup.unescape(raw)) }
+      if not raw.is_empty() {
+        @tokens.push(Token { line, content: :prose(markup.unescape(raw)) })
+      }
+
       if scanner.eat("]]") { fail Mistake { line, problem: :unopened_mark } }
       if scanner.eat("[[") { @open_mark = OpenMark { line } }
     }
   }
 }
 
-// Two phrases are never one word, even if nothing is written between them.
 fn Lexer.add_mark(edit self, line: Int, raw: Str) {
   content: Content = match take markup.read_mark(line, raw) {
     :size(size) => :size(size)
     :instruction(is_joined, instruction) => :mark(is_joined, instruction)
   }
 
-  if content is :mark(_, :phrase(_, _)) {
-    if @said is not :prose { @add_prose(line, " ") }
-    is_padded = not unicode.split_suffix_where(raw, c => c.is_space()).1.is_empty()
-    @said = if is_padded { :padded_phrase } else { :phrase }
-  }
-
   @tokens.push(Token { line, content })
-}
-
-fn Lexer.add_prose(edit self, line: Int, text: Str) {
-  if @said is :padded_phrase { @after_padding.push(@tokens.size) }
-  @tokens.push(Token { line, content: :prose(text) })
-  @said = :prose
-}
-
-// The space in `[[flour ]]and` parts two words, but the one in `[[ flour ]],` is only padding. This
-// is done last, since the word that touches a piece of punctuation may be in a later token.
-fn Lexer.restore_spaces(edit self) {
-  for at in @after_padding {
-    is_needed = punctuation.needs_space_before(without_invisibles(prose_at_start(@tokens[at..])))
-    if is_needed and edit @tokens[at].content is :prose(text) { text.insert(0, " ") }
-  }
-}
-
-// Returns what's said until the next spoken phrase, or the end of the paragraph.
-fn prose_at_start(ahead: [Token]) -> Text {
-  var said = ""
-  for token in ahead {
-    match token.content {
-      :prose(text) => said.add(text)
-      :mark(_, :put(_, _) | :change(_, _) | :under(_)) => {}
-      :mark(_, :phrase(_, _)) | :size(_) | :heading(_) | :paragraph_end => break
-    }
-  }
-
-  said
 }
 
 // Stops before the next [[ or ]] that isn't escaped, or at the end.

@@ -4,7 +4,7 @@ test "a script is split into headings, prose and marks" {
   expect contents("# Bread\nIt needs [[- flour]].\n\n\nThat's all.") == [
     :heading("Bread"),
     :prose("It needs "),
-    :mark(false, :phrase(1, "flour")),
+    :mark(false, :phrase(1, "flour", false)),
     :prose(". "),
     :paragraph_end,
     :prose("That's all. "),
@@ -54,5 +54,6 @@ test "a mark has its own brackets and none of the prose's, or else it's refused"
     return
   }
 
-  expect found.filter(content => content is :mark(_, _)) == [:mark(false, :phrase(0, shown))]
+  expect found.filter(content => content is :mark(_, _))
+    == [:mark(false, :phrase(0, shown, inside.ends_with(" ")))]
 }
