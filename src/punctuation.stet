@@ -49,25 +49,38 @@ pub fn opening_at_end(text: Str, is_before_word: Bool) -> Str {
   }
 }
 
-// Returns the punctuation at the start of `text` that ends the word before it. `is_before_word`
-// says what comes after the text.
-pub fn closing_at_start(text: Str, is_before_word: Bool) -> Str {
+// Returns the run of punctuation at the start of `text` that could close, which may be empty, or
+// none if a word touches it. `is_before_word` says what comes after the text.
+fn untouched_closers(text: Str, is_before_word: Bool) -> Str? {
   (run, rest) = unicode.split_prefix_where(text, can_close)
-  ends_word = if rest.chars.first() is some(next) { next.is_space() } else { not is_before_word }
-
-  // French has a space after a quote that opens.
-  if ends_word and run.chars.first() is not some('«' | '‹') { run } else { "" }
+  is_touched = if rest.chars.first() is some(next) { not next.is_space() } else { is_before_word }
+  if is_touched { none } else { run }
 }
 
-// Whether a space that's typed before `text` has to be kept. It doesn't if the text has its own, or
-// begins with closing punctuation that no word touches. Unless the text ends with a space, a word
-// comes right after it.
-pub fn needs_space_before(text: Str) -> Bool {
-  (run, rest) = unicode.split_prefix_where(text, can_close)
-  is_touched = not (rest.chars.first() is some(next) and next.is_space())
+// A quote can open with no word touching it, as in « oui » and “… shall not perish”. The next two
+// functions each guess whether it does, and their guesses differ:
+//
+//                            « oui    «. Dann   “… shall
+//   closing_at_start         opens    opens     closes
+//   needs_space_before       opens    closes    opens
+//
+// The second guess is the better one, and a wrong one there would lose a space that she typed. The
+// first goes by one character, and decides which side of a cue the quote is on. Its two misses are
+// among the limits in README.md, which are to stay as they are, so the two can't share a guess.
 
-  // A quote can open with no word touching it, as in « oui » and “… shall not perish”.
+// Returns the punctuation at the start of `text` that goes back past a silent mark, to end the word
+// before it.
+pub fn closing_at_start(text: Str, is_before_word: Bool) -> Str {
+  run = untouched_closers(text, is_before_word) else return ""
+  if run.chars.first() is some('«' | '‹') { "" } else { run }
+}
+
+// Whether a phrase's last space has to be kept before `text`. It doesn't if the text has its own,
+// or begins with closing punctuation. Unless the text ends with a space, a word comes right after
+// it.
+pub fn needs_space_before(text: Str) -> Bool {
+  run = untouched_closers(text, is_before_word: true) else return true
   (quotes, after) = unicode.split_prefix_where(run, c => kind_of(c) is :left_quote)
   is_elided = not quotes.is_empty() and (after.starts_with("…") or after.starts_with("..."))
-  is_touched or is_elided or run is "«" | "‹"
+  is_elided or run is "«" | "‹"
 }

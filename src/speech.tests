@@ -67,6 +67,13 @@ test "a quote or an apostrophe stays on the side that it's written for" {
   expect marked_speech(`[[a]] say "[[dim: a]] yes"`) == `|a say |" yes"`
 }
 
+// README.md gives these among its limits.
+test "a few quotes are left on the wrong side of their cue" {
+  expect marked_speech("it, [[put: x]]“… shall") == "it,“…| shall"
+  expect marked_speech(`said,"[[- go]]"`) == `said,"|go"`
+  expect marked_speech("»gut [[put: x]]«. Dann") == "»gut |«. Dann"
+}
+
 // How languages quote, and what else encloses a word.
 table Pair | opening: Str | closing: Str {
   straight | "\""         | "\""
