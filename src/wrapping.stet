@@ -14,50 +14,79 @@ pub fn wrap(text: Str, columns: Int) -> List<Text> {
   claim ink_of_all(result) == ink(text)
 
   proof words_have_all_ink(text)
-  var rows = List<Text>(), used = 0
+  var filler = Filler { columns }
   for word in text.words() {
-    invariant ink_of_all(rows) + _rest.remaining().flat_map(each => ink(each)) == ink(text)
+    invariant ink_of_all(filler.rows) + _rest.remaining().flat_map(each => ink(each)) == ink(text)
 
     width = unicode.display_width(word)
-    if not rows.is_empty() and used + 1 + width <= columns {
-      add_to_last(edit rows, " {word}")
-      used += 1 + width
-      continue
-    }
-
-    spec so_far = ink_of_all(rows) + ink(word)
-    rows.push("")
-    used = 0
-
-    // A `for` loop wouldn't tell the proof that it stops only at the end of the word.
-    var characters = unicode.graphemes(word), number_end = 0
-    while not characters.rest.is_empty() {
-      invariant ink_of_all(rows) + ink(characters.rest) == so_far
-
-      at = word.size - characters.rest.size
-      character = characters.next() else panic("some text is left")
-      character_width = unicode.display_width(character)
-
-      // A number's first digit needs room for all of it, if any row has that much.
-      var needed = character_width
-      if at >= number_end and is_digit(character) {
-        number = number_at_start(word[at..])
-        number_end = at + number.size
-        number_width = unicode.display_width(number)
-        if number_width <= columns { needed = number_width }
-      }
-
-      if used > 0 and used + needed > columns {
-        rows.push("")
-        used = 0
-      }
-
-      add_to_last(edit rows, character)
-      used += character_width
+    if not filler.rows.is_empty() and filler.used + 1 + width <= columns {
+      filler.add(" {word}", 1 + width)
+    } else {
+      filler.start_row()
+      filler.add_splitting(word)
     }
   }
 
-  rows
+  filler.rows
+}
+
+// The rows so far, the last of which has `used` of its columns.
+type Filler { columns: Int, rows: List<Text> = [], used: Int = 0 }
+
+// Adds a word a character at a time, and goes on to another row wherever one is full.
+fn Filler.add_splitting(edit self, word: Str) {
+  require not @rows.is_empty()
+  claim ink_of_all(@rows) == ink_of_all(old @rows) + ink(word)
+
+  // A `for` loop wouldn't tell the proof that it stops only at the end of the word.
+  var characters = unicode.graphemes(word), number_end = 0
+  while not characters.rest.is_empty() {
+    invariant not @rows.is_empty()
+      and ink_of_all(@rows) + ink(characters.rest) == ink_of_all(old @rows) + ink(word)
+
+    at = word.size - characters.rest.size
+    character = characters.next() else panic("some text is left")
+    if at >= number_end and is_digit(character) {
+      number_end = at + @make_room_for_number(word[at..])
+    }
+
+    width = unicode.display_width(character)
+    @make_room(width)
+    @add(character, width)
+  }
+}
+
+// Makes room for all of the number that `text` begins with, if any row has that much. Returns the
+// number's size in bytes.
+fn Filler.make_room_for_number(edit self, text: Str) -> Size {
+  claim @rows.size >= old @rows.size and ink_of_all(@rows) == ink_of_all(old @rows)
+
+  number = number_at_start(text)
+  width = unicode.display_width(number)
+  if width <= @columns { @make_room(width) }
+  number.size
+}
+
+fn Filler.make_room(edit self, width: Int) {
+  claim @rows.size >= old @rows.size and ink_of_all(@rows) == ink_of_all(old @rows)
+
+  if @used > 0 and @used + width > @columns { @start_row() }
+}
+
+fn Filler.start_row(edit self) {
+  @rows.push("")
+  @used = 0
+}
+
+fn Filler.add(edit self, text: Str, width: Int) {
+  require not @rows.is_empty()
+  claim @rows.size == old @rows.size and ink_of_all(@rows) == ink_of_all(old @rows) + ink(text)
+
+  spec earlier = @rows[..@rows.size - 1]
+  prove @rows == earlier + [@rows[@rows.size - 1]]
+  @rows[@rows.size - 1].add(text)
+  prove @rows == earlier + [@rows[@rows.size - 1]]
+  @used += width
 }
 
 fn is_digit(character: Str) -> Bool { character.chars.any(unicode.is_digit) }
@@ -80,16 +109,6 @@ fn number_at_start(text: Str) -> Str {
   text[..end]
 }
 
-fn add_to_last(edit rows: List<Text>, text: Str) {
-  require not rows.is_empty()
-  claim rows.size == old rows.size and ink_of_all(rows) == ink_of_all(old rows) + ink(text)
-
-  spec earlier = rows[..rows.size - 1]
-  prove rows == earlier + [rows[rows.size - 1]]
-  rows[rows.size - 1].add(text)
-  prove rows == earlier + [rows[rows.size - 1]]
-}
-
 proof fn words_have_all_ink(text: [u8]) {
   claim text.word_list().flat_map(word => ink(word)) == ink(text)
   decreases text.size
@@ -100,16 +119,4 @@ proof fn words_have_all_ink(text: [u8]) {
     end = text.word_end(start + 1)
     words_have_all_ink(text[end..])
   }
-}
-
-test "rows are filled with whole words" {
-  expect wrap(" a bb\tc  dd ", 4) == ["a bb", "c dd"]
-  expect wrap("a b\u{a0}c", 4) == ["a", "b\u{a0}c"]
-  expect wrap(" ", 4).is_empty()
-}
-
-test "a long word is split, but never inside a character" {
-  expect wrap("a bbbbb c", 4) == ["a", "bbbb", "b c"]
-  expect wrap("日本語", 5) == ["日本", "語"]
-  expect wrap("e\u{301}e\u{301}", 1) == ["e\u{301}", "e\u{301}"]
 }

@@ -4,6 +4,18 @@ import ./reading_copy
 import ./script
 import ./talk
 
+test "rows are filled with whole words" {
+  expect wrap(" a bb\tc  dd ", 4) == ["a bb", "c dd"]
+  expect wrap("a b\u{a0}c", 4) == ["a", "b\u{a0}c"]
+  expect wrap(" ", 4).is_empty()
+}
+
+test "a long word is split, but never inside a character" {
+  expect wrap("a bbbbb c", 4) == ["a", "bbbb", "b c"]
+  expect wrap("日本語", 5) == ["日本", "語"]
+  expect wrap("e\u{301}e\u{301}", 1) == ["e\u{301}", "e\u{301}"]
+}
+
 // Where a text can be wrapped, with the width of its rows there. The slides are 20 wide.
 table Place    | before: Str          | after: Str | columns: Int {
   heading      | "# "                 | ""         | 20
