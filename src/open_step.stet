@@ -11,6 +11,10 @@ pub fn OpenStep.new(first_new: Size) -> OpenStep { OpenStep { first_new } }
 
 // Takes in a mark whose verb names the entry `named`, or else refuses it.
 pub fn OpenStep.admit(edit self, sketch: Sketch, line: Int, verb: Verb, named: Size) {
+  claim if succeeds {
+    every kept in old @singled_out { sketch.loss_for(kept, verb, named) is :nothing }
+  }
+
   if @undoes_only(sketch, verb, named) { fail Mistake { line, problem: :undone_only } }
   if @hides_new_phrase(sketch, verb, named) { fail Mistake { line, problem: :never_seen } }
   if verb is :only { @singled_out.push_unique(named) }
