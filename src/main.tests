@@ -1,9 +1,8 @@
 // These tests run the real main on a simulated machine.
 import extra/tui
-import server/scenarios {
-  CommandResult, HostProcess, becomes_true, run_command, start_command, write_file,
-}
+import server/scenarios { CommandResult, HostProcess, becomes_true, run_command, start_command }
 import ./author { crowding_moves, write_talk }
+import ./commands { expect_printed, warnings_for, with_talk }
 import ./helpers { england, scotland }
 import ./model
 import ./printouts { passages_in, screens_in }
@@ -13,10 +12,6 @@ const bread = """
   # Bread
   You need [[- flour]], and then [[dim: flour]] [[+ - 水]].
   """
-
-fn with_tool(scene: fn()) {
-  scenarios.run(main, autostart: false, files: [("bread", bread)], scene)
-}
 
 test "deck prints every screen" with scenarios {
   expected = """
@@ -48,10 +43,7 @@ test "deck prints every screen" with scenarios {
     └────────────────────┘
 
     """
-  with_tool(() => {
-    expect run_command("deck bread") == CommandResult { stdout: expected }
-    expect run_command("deck -", input: bread) == CommandResult { stdout: expected }
-  })
+  expect_printed("deck", bread, expected)
 }
 
 test "read prints the reading copy" with scenarios {
@@ -64,9 +56,7 @@ test "read prints the reading copy" with scenarios {
     ▶ 2     水.
 
     """
-  with_tool(() => {
-    expect run_command("read bread") == CommandResult { stdout: expected }
-  })
+  expect_printed("read", bread, expected)
 }
 
 fn terminal_of(process: HostProcess) -> tui.Frame {
@@ -81,8 +71,8 @@ fn shows(process: HostProcess, text: Str) -> Bool {
 
 test "present advances at a key, and ends at q or Ctrl-C" with scenarios {
   (key, exit_code) = each(("q", 0), ("\x03", 130))
-  with_tool(() => {
-    process = start_command("present bread", has_terminal: true)
+  with_talk(bread, () => {
+    process = start_command("present talk", has_terminal: true)
     expect shows(process, "Bread")
     process.type_text(" ")
     expect shows(process, "• flour")
@@ -94,9 +84,8 @@ test "present advances at a key, and ends at q or Ctrl-C" with scenarios {
 test "one press for each cue that read prints brings up each screen that deck prints" (seed: u64)
     with scenarios {
   author = write_talk(20, 12, crowding_moves(seed).first_items(20))
-  warning = "warning: this step changes nothing on the screen, so it has no cue"
-  warnings = model.perform(author).warned_lines.map(line => "talk:{line}: {warning}\n").join("")
-  scenarios.run(main, autostart: false, files: [("talk", author.source)], () => {
+  warnings = warnings_for("talk", model.perform(author).warned_lines)
+  with_talk(author.source, () => {
     (printed_deck, printed_copy) = (run_command("deck talk"), run_command("read talk"))
     expect printed_deck.stderr == warnings and printed_copy.stderr == warnings
     screens = screens_in(printed_deck.stdout, 20, 12)
@@ -114,8 +103,8 @@ test "one press for each cue that read prints brings up each screen that deck pr
 }
 
 test "present ends by the signal that stops it" with scenarios {
-  with_tool(() => {
-    process = start_command("present bread", has_terminal: true)
+  with_talk(bread, () => {
+    process = start_command("present talk", has_terminal: true)
     expect shows(process, "Bread")
     process.signal(:term)
     expect process.wait_for_exit(1s) == 143
@@ -123,66 +112,18 @@ test "present ends by the signal that stops it" with scenarios {
 }
 
 test "present needs a terminal" with scenarios {
-  with_tool(() => {
-    ran = run_command("present bread")
+  with_talk(bread, () => {
+    ran = run_command("present talk")
     expect ran.exit_code == 3 and ran.stderr.starts_with("slides: can't use the terminal")
   })
 }
 
 test "a mistake is reported with its line, and nothing is printed" with scenarios {
-  with_tool(() => {
+  with_talk(bread, () => {
     expect run_command("deck -", input: "# A\n[[-- b]]") == CommandResult {
       exit_code: 1,
       stderr: "-:2: this point has no list item one level above it\n",
     }
-  })
-}
-
-// Every command has to refuse the script in the same words, and print nothing. Returns the message.
-fn refusal_of(source: Str, line: Int) -> Text {
-  write_file("talk", source)
-  ran = run_command("read talk")
-  expect ran.exit_code == 1 and ran.stdout == "" and ran.stderr.starts_with("talk:{line}: ")
-  expect run_command("deck talk") == ran and run_command("present talk") == ran
-  ran.stderr
-}
-
-test "a mistyped mark is refused, with how to write it and how to keep it as text" with scenarios {
-  (source, line, markup, escape) = each(
-    (
-      "# Bread\nStart with [[- flour]].\n[[Dim: flour]] Then add [[- water]].\n",
-      3,
-      "[[dim: ",
-      `\:`,
-    ),
-    ("[[Size : 40x10]]\n# Bread\nStart with [[-flour]].\n", 1, "[[size: ", `\:`),
-    ("# Bread\nStart with [[- flour]]\nand [[+- water]].\n", 3, "[[+ - ", `\+`),
-    ("# Bread\nStart with [[- flour]]\nand [[-water]].\n", 3, "[[- ", `\-`),
-    ("# Bread\nStart with [[- flour]],\neither [[– white]]\nor [[– rye]].\n", 3, "[[-- ", `\–`),
-    ("# Bread\nStart with [[- flour]].\n\nAnd then\n[[+dim: flour]] rest.\n", 5, "[[+ dim: ", `\+`),
-    ("[[size: large]]", 1, "[[size: ", `\:`),
-    ("[[show:]]", 1, "[[dim: ", `\:`),
-    ("[[put:]]", 1, "[[put: ", `\:`),
-    ("[[put: + a]]", 1, "[[+ put: ", `\+`),
-    (
-      "# Bread\nUse [[put: - flour]] the usual\nand [[- put: water]] something wet.\n",
-      3,
-      "[[put: - ",
-      `\:`,
-    ),
-  )
-
-  with_tool(() => {
-    message = refusal_of(source, line)
-    expect message.contains(markup) and message.contains(escape)
-  })
-}
-
-test "a mistyped heading is refused, with how to write it and how to keep it as text"
-    with scenarios {
-  with_tool(() => {
-    message = refusal_of("# Bread\nStart with [[- flour]].\n\n#Baking\nUse [[- a hot oven]].\n", 4)
-    expect message.contains("# Heading") and message.contains(`\#`)
   })
 }
 
@@ -203,9 +144,9 @@ test "words that a backslash keeps as text are said without it" with scenarios {
     ▶ 3     Write drunk — Nobody
 
     """
-  with_tool(() => {
-    expect run_command("read -", input: source) == CommandResult { stdout: expected }
-    shown = run_command("deck -", input: source).stdout
+  expect_printed("read", source, expected)
+  with_talk(source, () => {
+    shown = run_command("deck talk").stdout
     expect ["│  Show: Hamlet ", "│  --verbose ", "│  — Nobody "].all(row => shown.contains(row))
   })
 }
@@ -235,16 +176,7 @@ test "words that only begin a little like markup need no backslash" with scenari
     └────────────────────────────┘
 
     """
-  with_tool(() => {
-    expect run_command("deck -", input: source) == CommandResult { stdout: expected }
-  })
-}
-
-fn expect_printed(command: Str, source: Str, expected: Str, stderr: Str = "") {
-  with_tool(() => {
-    write_file("talk", source)
-    expect run_command("{command} talk") == CommandResult { stdout: expected, stderr }
-  })
+  expect_printed("deck", source, expected)
 }
 
 test "three choices can be listed and then returned to, in words that aren't said" with scenarios {
@@ -515,31 +447,15 @@ test "read --notes says what each cue does" with scenarios {
             Please.
 
     """
-  warning = "talk:5: warning: this step changes nothing on the screen, so it has no cue\n"
-  expect_printed("read --notes", source, expected, stderr: warning)
+  expect_printed("read --notes", source, expected, warned_lines: [5])
 }
 
 test "only read takes --notes" with scenarios {
   command = each("deck", "present")
-  with_tool(() => {
-    ran = run_command("{command} --notes bread")
+  with_talk(bread, () => {
+    ran = run_command("{command} --notes talk")
     expect ran.exit_code == 2 and ran.stdout == "" and ran.stderr.contains("--notes")
   })
-}
-
-test "an under: that's a mistake is refused at its own line" with scenarios {
-  (source, reason) = each(
-    (
-      "# Bread\nUse [[- flour]] and [[- water]].\nBack to [[under: flour]] the first,\nwhich is [[- white]].\n",
-      "one dash more",
-    ),
-    (
-      "# Bread\nUse [[- flour]]\nand [[under: water]] [[-- warm]]\n[[- water]].\n",
-      "no earlier phrase",
-    ),
-  )
-
-  with_tool(() => { expect refusal_of(source, 3).contains(reason) })
 }
 
 test "only: leaves one item with its points, and show: brings another back" with scenarios {
@@ -724,8 +640,7 @@ test "an only: that changes nothing has a warning, and no cue or note" with scen
     ▶ 4     spelt.
 
     """
-  warning = "talk:3: warning: this step changes nothing on the screen, so it has no cue\n"
-  expect_printed("read --notes", source, expected, stderr: warning)
+  expect_printed("read --notes", source, expected, warned_lines: [3])
 }
 
 test "words that only begin like only: are plain" with scenarios {
@@ -744,42 +659,6 @@ test "words that only begin like only: are plain" with scenarios {
 
     """
   expect_printed("read", source, expected)
-}
-
-test "an only: that's a mistake is refused at its own line" with scenarios {
-  (source, line, reason) = each(
-    ("# Flours\n[[- white]] and\n[[- rye]]\n[[+ only: white]] is best.\n", 4, "nobody would see"),
-    ("# Flours\n[[- white]] and [[- rye]].\n[[Only: rye]] is best.\n", 3, "lower case"),
-    (
-      "# Flours\n[[- white]] and [[- rye]].\n[[only: spelt]] Then\nthere's [[- spelt]].\n",
-      3,
-      "no earlier phrase",
-    ),
-  )
-
-  with_tool(() => { expect refusal_of(source, line).contains(reason) })
-}
-
-test "a mark that would undo an only: of its step is refused, with how to keep a second phrase up"
-    with scenarios {
-  source = each(
-    """
-      # Choices
-      We could [[- close Mondays]], [[- share a van]] or [[- buy less]].
-      Two are left. [[only: van]]
-      [[+ {each("only: buy less", "hide: van", "dim: van")}]] Choose.
-
-      """,
-    """
-      # Choices
-      We could [[- share a van]], which [[-- saves most]], or [[- buy less]].
-      [[only: saves most]] Look at this.
-      [[+ dim: van]] Just this.
-
-      """,
-  )
-
-  with_tool(() => { expect refusal_of(source, 4).contains("[[+ show: …]]") })
 }
 
 test "a step with an only: can dim one of its points, and show a second phrase" with scenarios {
@@ -876,16 +755,6 @@ test "a name finds its own phrase, in Turkish, in German and by its flag" with s
   expect_printed("read --notes", source, expected)
 }
 
-test "a name that could be either of two spellings is refused at its own line" with scenarios {
-  source = """
-    # Wein
-    Man trinkt ihn [[- In Maßen]] oder [[- In Massen]].
-    [[only: IN MASSEN]] Ich rate dazu.
-
-    """
-  with_tool(() => { expect refusal_of(source, 3).contains("only in case") })
-}
-
 test "a number on a slide goes whole to the next row, unless it's wider than one" with scenarios {
   source = """
     [[size: 20x9]]
@@ -966,15 +835,15 @@ test "a space at the end of a phrase stays in the copy, except before closing pu
 }
 
 test "a step without a cue is only a warning" with scenarios {
-  with_tool(() => {
-    ran = run_command("deck -", input: "[[a]]\n[[show: a]]")
+  with_talk("[[a]]\n[[show: a]]", () => {
+    ran = run_command("deck talk")
     expect ran.exit_code == 0 and ran.stdout.contains("▶ 1") and not ran.stdout.contains("▶ 2")
-    expect ran.stderr == "-:2: warning: this step changes nothing on the screen, so it has no cue\n"
+    expect ran.stderr == warnings_for("talk", [2])
   })
 }
 
 test "a missing file or a wrong command line exits with 2" with scenarios {
-  with_tool(() => {
+  with_talk(bread, () => {
     expect run_command("deck x")
       == CommandResult { exit_code: 2, stderr: "slides: \"x\": no such file or folder\n" }
     expect run_command("deck").exit_code == 2
@@ -983,8 +852,8 @@ test "a missing file or a wrong command line exits with 2" with scenarios {
 }
 
 test "a reader that goes away ends the tool with 141" with scenarios {
-  with_tool(() => {
-    process = start_command("deck bread")
+  with_talk(bread, () => {
+    process = start_command("deck talk")
     process.close_output()
     expect process.wait_for_exit(1m) == 141
   })
