@@ -1,4 +1,5 @@
 import ./outline { Outline }
+import ./sketch { Sketch }
 import ./tokens { Content }
 
 // Returns what a script is split into, without the line numbers.
@@ -10,6 +11,17 @@ pub fn outline_of(dashes: [Size]) -> Outline {
   var outline = Outline()
   for at, count in dashes { _ = outline.add(at + 1, count, "p{at}") }
   outline
+}
+
+// Makes a sketch with a phrase on each line. They're written with their dashes, as in "--rye".
+pub fn sketch_of(phrases: [Text]) -> Sketch {
+  var sketch = Sketch()
+  for at, written in phrases {
+    dashes = written.skip(0, "-")
+    _ = sketch.add(at + 1, dashes, written[dashes..])
+  }
+
+  sketch
 }
 
 // Each of these is a black flag, and then invisible tags that spell out which one it stands for.
