@@ -36,15 +36,23 @@ pub table Punctuation | opening: Str | closing: Str {
 
 pub data Move { gap: Gap, action: Action, punctuation: Punctuation }
 
-// Every word of a generated phrase is unique, so it can be found in the output. A slide has its
-// phrases in the order of the script, and `parent` is a position among them.
-pub data Phrase { words: List<Text>, dashes: Int, parent: Int?, is_joined: Bool, is_said: Bool }
+// A slide has its phrases in the order of the script, and `parent` is a position among them.
+pub data Phrase { words: List<Text>, dashes: Int, parent: Int? }
+
+// Every word of a generated phrase is unique, so it can be found in the output. Nothing else that's
+// generated begins as these do.
+fn phrase_word(phrase: Int, at: Int) -> Text { "w{phrase}x{at}" }
+pub fn is_phrase_word(word: Str) -> Bool { word.starts_with("w") }
 
 // Where a mark or a heading stands: its line in the script, and how many words are spoken before
 // it.
 pub data Spot { line: Int, word: Int }
 
-pub data Mark { spot: Spot, is_joined: Bool, verb: Verb, target: Int }
+// A mark says or puts a new phrase, or changes an earlier one. `target` is that phrase.
+pub type Purpose = say | put | change(Verb)
+pub data Mark { spot: Spot, is_joined: Bool, purpose: Purpose, target: Int }
+
+pub fn Mark.adds_phrase(self) -> Bool { @purpose is :say | :put }
 
 pub data Slide {
   spot: Spot,
@@ -144,6 +152,18 @@ pub fn Slide.from_top(self, parent: Int? = none) -> List<Int> {
   order
 }
 
+// Returns every phrase of the talk, with the mark that adds it.
+pub fn Author.new_phrases(self) -> List<(Phrase, Mark)> {
+  var found = List<(Phrase, Mark)>()
+  for slide in @slides {
+    for mark in slide.marks {
+      if mark.adds_phrase() { found.push((slide.phrases[mark.target], mark)) }
+    }
+  }
+
+  found
+}
+
 // Returns a script of the same slides that never goes back, says every phrase and changes none.
 pub fn Author.top_to_bottom(self) -> Text {
   var source = "[[size: {@columns}x{@rows}]]"
@@ -198,17 +218,18 @@ fn Author.start_step(edit self) {
   @singled_out.clear()
 }
 
-fn Author.add_mark(edit self, is_joined: Bool, verb: Verb, target: Int, inside: Str) {
+fn Author.add_mark(edit self, is_joined: Bool, purpose: Purpose, target: Int, inside: Str) {
   spot = @here()
-  @slide().marks.push(Mark { spot, is_joined, verb, target })
+  @slide().marks.push(Mark { spot, is_joined, purpose, target })
   @source.add(if is_joined { "[[+ {inside}]]" } else { "[[{inside}]]" })
   if not is_joined { @start_step() }
-  if verb is :only { @singled_out.push(target) }
+  if purpose is :say | :put { @unseen.push(target) }
+  if purpose is :change(:only) { @singled_out.push(target) }
 }
 
 fn Author.add_phrase(edit self, is_joined: Bool, dashes: Int, length: Int, around: Punctuation) {
   @source.add(around.opening)
-  words = @mark_phrase(is_joined, dashes, length, is_said: true)
+  words = @mark_phrase(is_joined, dashes, length, :say)
   @source.add(around.closing)
   @say("{around.opening}{words.join(" ")}{around.closing}")
 }
@@ -222,7 +243,7 @@ fn Author.add_put(
   opens_word: Bool,
 ) {
   if opens_word { @source.add(around.opening) }
-  _ = @mark_phrase(is_joined, dashes, length, is_said: false)
+  _ = @mark_phrase(is_joined, dashes, length, :put)
   @close_silent_mark(around, opens_word)
 }
 
@@ -232,7 +253,7 @@ fn Author.mark_phrase(
   is_joined: Bool,
   wanted_dashes: Int,
   length: Int,
-  is_said: Bool,
+  purpose: Purpose,
 ) -> List<Text> {
   @open_talk()
   phrases = @slide().phrases
@@ -248,15 +269,10 @@ fn Author.mark_phrase(
   }
 
   number = @slides.sum(slide => slide.phrases.size)
-  words = List.filled_by(length + 1, at => "w{number}x{at}")
-  phrase = Phrase { words, dashes, parent, is_joined, is_said }
-  @add_mark(
-    is_joined,
-    :show,
-    phrases.size,
-    if is_said { phrase.markup() } else { "put: {phrase.markup()}" },
-  )
-  @unseen.push(phrases.size)
+  words = List.filled_by(length + 1, at => phrase_word(number, at))
+  phrase = Phrase { words, dashes, parent }
+  inside = if purpose is :put { "put: {phrase.markup()}" } else { phrase.markup() }
+  @add_mark(is_joined, purpose, phrases.size, inside)
   @slide().phrases.push(phrase)
   words
 }
@@ -303,7 +319,7 @@ fn Author.add_change(
   if problem is some(found) { @refused.push(("{@source}[[+ {inside}]]", found)) }
 
   if opens_word { @source.add(around.opening) }
-  @add_mark(is_joined and problem is none, verb, target, inside)
+  @add_mark(is_joined and problem is none, :change(verb), target, inside)
   @close_silent_mark(around, opens_word)
 }
 

@@ -36,7 +36,8 @@ pub fn first_misfit(author: Author) -> Mistake? {
 
     for at in slide.from_top() {
       if not sheet.fits(sheet.parents_of(at) + [at]) {
-        mark = slide.marks.first_where(each => each.target == at) else panic("never marked")
+        mark = slide.marks.first_where(each => each.adds_phrase() and each.target == at)
+          else panic("never marked")
         return Mistake { line: mark.spot.line, problem: :too_tall }
       }
     }
@@ -76,8 +77,8 @@ type Player {
 }
 
 fn Player.follow(edit self, mark: Mark, edit expected: Expected) {
-  is_new = mark.target == @looks.size
-  shows = mark.verb is :show | :only
+  is_new = mark.adds_phrase()
+  shows = mark.purpose is :say | :put | :change(:show | :only)
   home = @parts.find_where(part => part.has(mark.target)) else panic("on no part")
   turns = if is_new { home != @part } else { shows and not @parts[@part].has(mark.target) }
 
@@ -86,9 +87,11 @@ fn Player.follow(edit self, mark: Mark, edit expected: Expected) {
     (@step, @step_shows, @step_notes) = (mark.spot, false, [])
   }
 
-  phrase = @sheet.slide.phrases[mark.target]
-  if not (is_new and phrase.is_said) {
-    @step_notes.push("{if is_new { "put" } else { mark.verb.name }} {phrase.words.join(" ")}")
+  words = @sheet.slide.phrases[mark.target].words.join(" ")
+  match mark.purpose {
+    :say => {}
+    :put => @step_notes.push("put {words}")
+    :change(verb) => @step_notes.push("{verb.name} {words}")
   }
 
   if turns { @part = home }
@@ -97,11 +100,13 @@ fn Player.follow(edit self, mark: Mark, edit expected: Expected) {
   for at in 0..@looks.size {
     is_named = @sheet.slide.is_under(at, mark.target)
     is_above = @sheet.slide.is_under(mark.target, at)
-    match mark.verb {
-      :only if not is_named and not is_above => @looks[at] = :hidden
-      :show | :only => if is_named or (is_above and @looks[at] is :hidden) { @looks[at] = :bright }
-      :dim => if is_named and @looks[at] is :bright { @looks[at] = :dim }
-      :hide => if is_named { @looks[at] = :hidden }
+    match mark.purpose {
+      :change(:only) if not is_named and not is_above => @looks[at] = :hidden
+      :say | :put | :change(:show | :only) => if is_named or (is_above and @looks[at] is :hidden) {
+        @looks[at] = :bright
+      }
+      :change(:dim) => if is_named and @looks[at] is :bright { @looks[at] = :dim }
+      :change(:hide) => if is_named { @looks[at] = :hidden }
     }
   }
 }

@@ -2,12 +2,15 @@
 // terminal has to show to agree with them.
 import unicode
 import extra/tui
+import ./author { is_phrase_word }
 import ./deck
 import ./reading_copy
 import ./script
 import ./talk
 
-// A printed screen: its label, its rows without the box, and the row and column of each word.
+// A printed screen: its label, and its rows without the box. `places` has the row and column of
+// each word of a generated phrase. Other words are left out, since one such as a bullet can be in
+// several places, and then seems to move.
 pub data Shown { label: Text, rows: List<Text> = [], places: Map<Text, (Int, Int)> = Map() }
 
 pub fn read_deck(source: Str, columns: Int, rows: Int) -> List<Shown> {
@@ -24,7 +27,7 @@ pub fn screens_in(printed: Str, columns: Int, rows: Int) -> List<Shown> {
       screen.rows.push(line.trim_prefix("│").trim_suffix("│").trim_end())
       for word in line.words() {
         (before, _) = line.cut_text(word)
-        if word.starts_with("w") { screen.places[word] = (row, before.char_count()) }
+        if is_phrase_word(word) { screen.places[word] = (row, before.char_count()) }
       }
     }
 

@@ -113,24 +113,24 @@ fn check_rules(author: Author) {
 
   // A phrase comes up at the last cue before she says it, which is next to it unless it's joined.
   // One that's put comes up too, and she never says it.
-  for phrase in author.slides.flat_map(slide => slide.phrases) {
+  for (phrase, mark) in author.new_phrases() {
     cue = screens.find_where(screen => screen.places.has(phrase.words[0])) else panic("never shown")
-    if not phrase.is_said {
+    if mark.purpose is :put {
       expect not passages.any(words => words.any(word => word.contains(phrase.words[0])))
       continue
     }
 
     said = passages[cue].map(word => word.chars.filter(c => c.is_digit() or c is 'a'..='z'))
     first = phrase.words[0].char_list()
-    expect said.has(first) and (phrase.is_joined or said[0] == first)
+    expect said.has(first) and (mark.is_joined or said[0] == first)
   }
 
   // No phrase comes up until all that's before its step has been said.
   for slide in author.slides {
     var step = slide.spot
-    for at, mark in slide.marks {
+    for mark in slide.marks {
       if not mark.is_joined { step = mark.spot }
-      if slide.marks[..at].any(earlier => earlier.target == mark.target) { continue }
+      if not mark.adds_phrase() { continue }
       word = slide.phrases[mark.target].words[0]
       cue = screens.find_where(screen => screen.places.has(word)) else panic("never shown")
       words_before = passages[..cue].sum(words => words.size)
@@ -186,7 +186,7 @@ fn check_onlys(author: Author, screens: [Shown], passages: [List<Text>]) {
       next = slide.marks.get(at + 1)
       is_overtaken =
         (next?.is_joined else false) or (next?.spot.word else slide_end) == mark.spot.word
-      if mark.verb is not :only or is_overtaken { continue }
+      if mark.purpose is not :change(:only) or is_overtaken { continue }
 
       words_before = model.as_printed(author.spoken[..mark.spot.word]).size
       var cue = 0
