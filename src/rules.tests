@@ -1,9 +1,10 @@
 // Checks the rules in NOTES.md on generated talks, by reading both printouts.
 import ./author { Author, Move, Verb, crowding_moves, write_talk }
+import ./harms { Printed, places_in }
 import ./jumbles { Scrap, Setting, jumble, text_of }
 import ./mistake { Mistake }
 import ./model
-import ./printouts { Shown, read_copy, read_deck, read_notes }
+import ./printouts { read_copy, read_deck, read_notes }
 import ./script
 import ./talk
 
@@ -83,6 +84,35 @@ test "whatever is joined to an only:, its phrase is bright or the script is refu
   }
 }
 
+// Checks the rules that NOTES.md numbers, but for those on mistyping, names and numbers, which have
+// their own tests. Each search returns what breaks its rule, so a failure names the rule and shows
+// what broke it.
+fn check_rules(author: Author) {
+  printed = Printed(author)
+
+  // Rule 1: there's one cue for every advance, in order, at its mark.
+  expect printed.passages.size == printed.screens.size
+  expect printed.cues_with_wrong_labels() == []
+  expect printed.cues_that_change_nothing() == []
+  expect printed.phrases_said_away_from_their_cues() == []
+
+  // Rules 2 to 5: nothing moves, points have their parents, prose stays off, and phrases are whole.
+  expect printed.cues_that_move_text() == []
+  expect printed.points_without_parents() == []
+  expect printed.rows_with_prose() == []
+  expect printed.phrases_never_shown() == []
+  expect printed.phrases_shown_in_part() == []
+
+  // Rule 6: the copy has all of her words, and none that's put.
+  expect printed.words_in_copy() == model.as_printed(author.spoken)
+  expect printed.puts_that_are_said() == []
+
+  // Rules 8 to 10: each phrase comes up in its step and has its own rows, and an only: holds.
+  expect printed.phrases_shown_out_of_turn() == []
+  expect places_in(author.source) == places_in(author.top_to_bottom())
+  expect printed.onlys_that_fail() == []
+}
+
 // Compares every row of every screen, the place of every cue, the notes, and the line of every
 // warning.
 fn check_against_model(author: Author) {
@@ -99,124 +129,6 @@ fn check_against_model(author: Author) {
 
   expect read_notes(author.source) == notes
   expect talk.play(script.parse(author.source)).idle_lines == expected.warned_lines
-}
-
-// Looks for what must never happen. This doesn't use the model, which could share a mistake.
-fn check_rules(author: Author) {
-  screens = read_deck(author.source, author.columns, author.rows)
-  passages = read_copy(author.source)
-
-  // Each advance has one cue, and the copy has all of her words.
-  expect passages.size == screens.size
-  for cue in 1..screens.size { expect screens[cue].label == "▶ {cue}" }
-  expect passages.flat_map(words => words) == model.as_printed(author.spoken)
-
-  // A phrase comes up at the last cue before she says it, which is next to it unless it's joined.
-  // One that's put comes up too, and she never says it.
-  for (phrase, mark) in author.new_phrases() {
-    cue = screens.find_where(screen => screen.places.has(phrase.words[0])) else panic("never shown")
-    if mark.purpose is :put {
-      expect not passages.any(words => words.any(word => word.contains(phrase.words[0])))
-      continue
-    }
-
-    said = passages[cue].map(word => word.chars.filter(c => c.is_digit() or c is 'a'..='z'))
-    first = phrase.words[0].char_list()
-    expect said.has(first) and (mark.is_joined or said[0] == first)
-  }
-
-  // No phrase comes up until all that's before its step has been said.
-  for slide in author.slides {
-    var step = slide.spot
-    for mark in slide.marks {
-      if not mark.is_joined { step = mark.spot }
-      if not mark.adds_phrase() { continue }
-      word = slide.phrases[mark.target].words[0]
-      cue = screens.find_where(screen => screen.places.has(word)) else panic("never shown")
-      words_before = passages[..cue].sum(words => words.size)
-      expect words_before >= model.as_printed(author.spoken[..step.word]).size
-      expect words_before <= model.as_printed(author.spoken[..mark.spot.word]).size
-    }
-  }
-
-  check_onlys(author, screens, passages)
-
-  // Going back changes only when things appear, and no only: changes a phrase's part or rows.
-  expect places_in(author.source) == places_in(author.top_to_bottom())
-
-  beats = talk.play(script.parse(author.source)).beats
-  for cue, screen in screens {
-    expect not screen.rows.any(row => row.contains("secret"))
-    for slide in author.slides {
-      for phrase in slide.phrases {
-        if not phrase.words.any(word => screen.places.has(word)) { continue }
-        expect phrase.words.all(word => screen.places.has(word))
-        if phrase.parent is some(parent) {
-          expect slide.phrases[parent].words.all(word => screen.places.has(word))
-        }
-      }
-    }
-
-    if cue == 0 { continue }
-
-    // A heading names its slide and its part. Without one, nothing that's printed does.
-    before = screens[cue - 1]
-    is_same_part = if screen.header() is some(header) {
-      before.header() == header
-    } else {
-      beats[cue - 1].slide == beats[cue].slide
-        and beats[cue - 1].screen.page == beats[cue].screen.page
-    }
-
-    if is_same_part {
-      expect before.rows != screen.rows
-      for word, place in before.places {
-        if screen.places.get(word) is some(now) { expect now == place }
-      }
-    }
-  }
-}
-
-// As she says the word after an only:, its phrase is up and bright, with nothing but its points and
-// parents. One that another mark or a heading overtakes is left to the model.
-fn check_onlys(author: Author, screens: [Shown], passages: [List<Text>]) {
-  for index, slide in author.slides {
-    slide_end = author.slides.get(index + 1)?.spot.word else author.spoken.size
-    for at, mark in slide.marks {
-      next = slide.marks.get(at + 1)
-      is_overtaken =
-        (next?.is_joined else false) or (next?.spot.word else slide_end) == mark.spot.word
-      if mark.purpose is not :change(:only) or is_overtaken { continue }
-
-      words_before = model.as_printed(author.spoken[..mark.spot.word]).size
-      var cue = 0
-      while passages[..=cue].sum(words => words.size) <= words_before { cue += 1 }
-
-      screen = screens[cue]
-      for word in slide.phrases[mark.target].words {
-        (row, _) = screen.places.get(word) else panic("not on the screen")
-        expect not screen.rows[row].starts_with("~")
-      }
-
-      for other, phrase in slide.phrases {
-        if screen.places.has(phrase.words[0]) {
-          expect slide.is_under(other, mark.target) or slide.is_under(mark.target, other)
-        }
-      }
-    }
-  }
-}
-
-// Returns every line that's ever shown, with its slide, its part and its row.
-fn places_in(source: Str) -> Set<(Int, Int, Int, Text)> {
-  var places = Set<(Int, Int, Int, Text)>()
-  for beat in talk.play(script.parse(source)).beats {
-    for row, line in beat.screen.lines {
-      if line.text != "" { places.add((beat.slide, beat.screen.page, row, line.text)) }
-    }
-  }
-
-  places
 }
 
 test "any jumble is refused with a line, or fits its slides and has its cues" (picks: List<Scrap>) {
