@@ -2,6 +2,55 @@
 import server/scenarios
 import ./commands { expect_printed }
 
+test "opening remarks have a blank screen, and a heading alone is centered" with scenarios {
+  source = """
+    [[size: 20x5]]
+    Good evening.
+
+    ## Bread
+    A word first.
+
+    #
+    Just [[one line]].
+
+    """
+  expected = """
+    ┌─ start ────────────────┐
+    │                        │
+    │                        │
+    │                        │
+    │                        │
+    │                        │
+    └────────────────────────┘
+
+    ┌─ ▶ 1 ──────────────────┐
+    │                        │
+    │                        │
+    │         Bread          │
+    │                        │
+    │                        │
+    └────────────────────────┘
+
+    ┌─ ▶ 2 ──────────────────┐
+    │                        │
+    │                        │
+    │                        │
+    │                        │
+    │                        │
+    └────────────────────────┘
+
+    ┌─ ▶ 3 ──────────────────┐
+    │                        │
+    │  one line              │
+    │                        │
+    │                        │
+    │                        │
+    └────────────────────────┘
+
+    """
+  expect_printed("deck", source, expected)
+}
+
 test "three choices can be listed and then returned to, in words that aren't said" with scenarios {
   source = """
     [[size: 24x9]]
@@ -290,6 +339,55 @@ test "a step with an only: can dim one of its points, and show a second phrase" 
 
     """
   expect_printed("deck", source, expected)
+}
+
+test "a phrase that was hidden from another part is gone when show: turns back" with scenarios {
+  source = """
+    [[size: 20x6]]
+    # Flours
+    Take [[+ - wheat]]: [[-- white]], [[+ -- brown]] or [[-- spelt]].
+    [[hide: white]] Not the first. [[show: brown]] This one.
+
+    """
+  expected = """
+    ┌─ start ────────────────┐
+    │  Flours                │
+    │  ──────────────── 1/2  │
+    │                        │
+    │  • wheat               │
+    │                        │
+    │                        │
+    └────────────────────────┘
+
+    ┌─ ▶ 1 ──────────────────┐
+    │  Flours                │
+    │  ──────────────── 1/2  │
+    │                        │
+    │  • wheat               │
+    │    – white             │
+    │    – brown             │
+    └────────────────────────┘
+
+    ┌─ ▶ 2 ──────────────────┐
+    │  Flours                │
+    │  ──────────────── 2/2  │
+    │                        │
+    │  • wheat               │
+    │    – spelt             │
+    │                        │
+    └────────────────────────┘
+
+    ┌─ ▶ 3 ──────────────────┐
+    │  Flours                │
+    │  ──────────────── 1/2  │
+    │                        │
+    │  • wheat               │
+    │                        │
+    │    – brown             │
+    └────────────────────────┘
+
+    """
+  expect_printed("deck", source, expected, warned_lines: [4])
 }
 
 test "going back turns to an earlier part, which is as it was left" with scenarios {

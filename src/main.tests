@@ -137,8 +137,8 @@ test "a mistake is reported with its line, and nothing is printed" with scenario
 
 test "a missing file or a wrong command line exits with 2" with scenarios {
   with_talk(bread, () => {
-    expect run_command("deck x")
-      == CommandResult { exit_code: 2, stderr: "slides: \"x\": no such file or folder\n" }
+    missing = CommandResult { exit_code: 2, stderr: "slides: \"x\": no such file or folder\n" }
+    expect run_command("deck x") == missing and run_command("read x") == missing
     expect run_command("deck").exit_code == 2
     expect run_command("--help").stdout.contains("usage")
   })

@@ -41,6 +41,31 @@ test "read --notes says what each cue does" with scenarios {
   expect_printed("read --notes", source, expected, warned_lines: [5])
 }
 
+test "joined marks that change part have another cue, with its own notes" with scenarios {
+  source = """
+    [[size: 20x6]]
+    # Flours
+    Here are [[put: - white]] two [[+ put: - rye]] plain ones, [[+ put: - spelt]] and
+    an old one. [[dim: spelt]] It costs more.
+
+    """
+  expected = """
+            Flours
+            ══════
+
+            Here are
+      put   white
+      put   rye
+    ▶ 1     two plain ones,
+      put   spelt
+    ▶ 2     and an old one.
+      dim   spelt
+    ▶ 3     It costs more.
+
+    """
+  expect_printed("read --notes", source, expected)
+}
+
 test "only: isn't said, and has one note" with scenarios {
   source = """
     # Choices
@@ -146,6 +171,25 @@ test "a name finds its own phrase, in Turkish, in German and by its flag" with s
   expect_printed("read --notes", source, expected)
 }
 
+test "I and İ differ only in case" with scenarios {
+  source = """
+    # Ticaret
+    [[- İhracat]] ve [[- Net ihracat]]. [[only: IHRACAT]] Evet.
+
+    """
+  expected = """
+            Ticaret
+            ═══════
+
+    ▶ 1     İhracat ve
+    ▶ 2     Net ihracat.
+      only  İhracat
+    ▶ 3     Evet.
+
+    """
+  expect_printed("read --notes", source, expected)
+}
+
 test "words that a backslash keeps as text are said without it" with scenarios {
   source = """
     # Tonight
@@ -208,6 +252,30 @@ test "a space at the end of a phrase stays in the copy, except before closing pu
     ▶ 5     flour, then
     ▶ 6     "salt" and
     ▶ 7     oil & water.
+
+    """
+  expect_printed("read", source, expected)
+}
+
+test "quotes, periods and brackets stay with their words" with scenarios {
+  source = """
+    # Quotes
+    She said ("[[- no]]"), and that was that [[dim: no]]. We use [[put: - Tools]].NET
+    here. As he [[- put it ]]“… shall not perish.” Il [[- dit ]]« oui ». Write
+    [[a[0]]], not \\[\\[a\\]\\].
+
+    """
+  expected = """
+            Quotes
+            ══════
+
+            She said
+    ▶ 1     ("no"), and that was that.
+    ▶ 2     We use
+    ▶ 3     .NET here. As he
+    ▶ 4     put it “… shall not perish.” Il
+    ▶ 5     dit « oui ». Write
+    ▶ 6     a[0], not [[a]].
 
     """
   expect_printed("read", source, expected)

@@ -26,6 +26,10 @@ test "a mistyped mark or heading is refused, with how to write it and how to kee
   expect_refused("{bread}.\n\n#Baking\nUse [[- a hot oven]].\n", 4, ["# Heading", `\#`])
 }
 
+test "a mark that's still open at the end of its paragraph is refused" with scenarios {
+  expect_refused("# Bread\nUse [[- flour, and\nplenty of it.\n\nThen add water]].\n", 2, ["no ]]"])
+}
+
 test "a name that means no earlier phrase, or either of two spellings, is refused" with scenarios {
   early_under = "# Bread\nUse [[- flour]]\nand [[under: water]] [[-- warm]]\n[[- water]].\n"
   expect_refused(early_under, 3, ["no earlier phrase"])
@@ -72,4 +76,15 @@ test "a mark that would undo an only: of its step is refused, with how to keep a
   )
 
   expect_refused(source, 4, ["[[+ show: …]]"])
+}
+
+test "a point that's too tall for a slide is refused" with scenarios {
+  source = """
+    [[size: 16x5]]
+    # Bread
+    Use [[- flour]], and best is
+    [[-- strong white from the mill]].
+
+    """
+  expect_refused(source, 4, ["doesn't fit"])
 }
