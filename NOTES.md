@@ -42,8 +42,8 @@
 ### Slides
 - A size is from 16x4 to 1000x1000. `present` asks for a larger terminal if the slide doesn't fit,
   and keys advance even while it asks.
-- The talk opens on its first slide, which has no cue. Anything before the first heading goes on a
-  slide without one, so opening remarks are made to a blank screen.
+- Anything before the first heading goes on a slide without one, so opening remarks are made to a
+  blank screen.
 - A heading with no phrases is centered.
 - A point can only nest under a list item, and not under a plain line.
 - A point that appears brings back a hidden parent, and leaves a dim one dim. `dim:` doesn't bring
