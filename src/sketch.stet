@@ -79,6 +79,13 @@ pub fn Sketch.refuse_pending_return(self) {
 
 // What the entry with this number loses, when the verb names the entry `named`.
 pub fn Sketch.loss_for(self, number: Size, verb: Verb, named: Size) -> Loss {
+  // This doesn't go by the table of verbs, so it would catch a slip there.
+  claim (result is :hidden) == match verb {
+    :hide => @entries[number].path.has(named)
+    :only => not @entries[number].path.has(named) and not @entries[named].path.has(number)
+    :show | :dim => false
+  }
+
   if @entries[number].path.has(named) { return verb.for_family }
   if verb.for_others is :nothing or @entries[named].path.has(number) { return :nothing }
   verb.for_others
